@@ -1,0 +1,29 @@
+// A simulated milking robot and its herd, behind a line-based protocol that README.md describes.
+import cli
+import net
+import tasks
+import server/listener
+import ./farm { Farm, HerdSize, Shared }
+import ./talk
+
+data Options is cli.Cli {
+  listen: net.Address,  // where clients connect
+  cows: HerdSize = 50,  // how many cows are in the herd
+  seed: Int = 1,        // the same seed makes the same herd
+}
+
+// The exit code is 2 for a bad option, and 1 for any other failure.
+fn main() {
+  Options { listen: address, cows, seed } = cli.read<Options>("stall")
+  with Shared = farm.share(Farm(cows, seed)) {
+    has_listened = listener.serve(
+      address.host,
+      address.port,
+      talk.options,
+      port => Console.line("listening on {address.line_with_port(port)}"),
+      connection => talk.handle_connection(edit connection),
+      talk.send_goodbye,
+    )
+    if not has_listened { tasks.quit(1) }
+  }
+}
