@@ -1,12 +1,19 @@
 // What the robot knows about one cow.
 import arrays
+import ./admission { Permission, Standing }
 import ./forecast { Forecast }
-import ./units { Grams, Seconds, Time }
+import ./units { Grams, Time }
 
 // What the robot is told about one quarter of a cow when she joins the herd.
 pub data QuarterHistory { daily_yield: Grams }
 
+// Something that a caller decides about a cow.
+pub type Setting = permission(Permission) | blocked(Bool)
+
 pub type Cow {
+  permission: Permission = Permission {},
+  is_blocked: Bool = false,
+  is_incomplete: Bool = false,
   emptied_at: Time,  // When her last complete milking began.
   forecasts: [Forecast; 4],
 }
@@ -18,9 +25,19 @@ pub fn Cow.new(history: [QuarterHistory; 4], emptied_at: Time) -> Cow {
   }
 }
 
-// The time since she was last milked completely.
-pub fn Cow.elapsed(self, now: Time) -> Seconds { now - @emptied_at }
+pub fn Cow.apply(edit self, setting: Setting) {
+  match setting {
+    :permission(permission) => @permission = permission
+    :blocked(is_blocked) => @is_blocked = is_blocked
+  }
+}
 
-pub fn Cow.expected_yield(self, now: Time) -> Grams {
-  @forecasts.sum(forecast => forecast.expected(now))
+pub fn Cow.standing(self, now: Time) -> Standing {
+  Standing {
+    permission: @permission,
+    is_blocked: @is_blocked,
+    is_incomplete: @is_incomplete,
+    elapsed: now - @emptied_at,
+    expected_yield: @forecasts.sum(forecast => forecast.expected(now)),
+  }
 }

@@ -4,7 +4,7 @@ import random
 import shared_state { SharedState }
 import ./animal { Animal }
 import ./cow { Cow }
-import ./units { CowId, Time }
+import ./units { CowId, Seconds, Time }
 
 pub type HerdSize = Int where 1 <= it <= 1_000
 
@@ -23,3 +23,5 @@ pub fn Farm.new(size: HerdSize, seed: Int) -> Farm {
 }
 
 pub fn share(take farm: Farm) -> SharedState<Farm> { shared_state.new(farm) }
+
+pub fn Farm.advance(edit self, seconds: Seconds) { @now += seconds }

@@ -1,5 +1,7 @@
 // Parses a line into a request. README.md lists the commands.
-import ./units { CowId }
+import ./admission { Permission }
+import ./cow { Setting }
+import ./units { CowId, day, Grams }
 
 // Why a request was rejected. The client gets "ERR" and the case's name.
 pub type Rejection =
@@ -8,19 +10,45 @@ pub type Rejection =
   | bad      // An argument is malformed or out of range.
   | missing  // There's no such cow.
 
-pub type Query = cow(CowId)
+// Other clients wait while the farm advances, so one request can only take it this far.
+pub type Step = Int where 0 <= it <= day
 
-pub fn parse(line: [u8]) -> Query {
+pub type Request = query(Query) | command(Command)
+pub type Query = cow(CowId) | herd | overdue
+pub type Command = set(CowId, Setting) | advance(Step)
+
+pub fn parse(line: [u8]) -> Request {
   text = line.utf8() else fail Rejection.unknown
   match text.words().list()[..] {
-    ["COW", cow] => :cow(parse_cow(cow))
+    ["COW", cow] => :query(:cow(parse_cow(cow)))
+    ["HERD"] => :query(:herd)
+    ["OVERDUE"] => :query(:overdue)
+    ["PERMIT", cow, interval, grams, overdue] =>
+      set(cow, :permission(parse_permission(interval, grams, overdue)))
+    ["BLOCK", cow] => set(cow, :blocked(true))
+    ["UNBLOCK", cow] => set(cow, :blocked(false))
+    ["ADVANCE", seconds] => :command(:advance(parse_step(seconds)))
     [word, ..] if is_command(word) => fail Rejection.args
     else => fail Rejection.unknown
   }
 }
 
-fn is_command(word: Str) -> Bool { word is "COW" }
+fn is_command(word: Str) -> Bool {
+  word is "COW" | "HERD" | "OVERDUE" | "PERMIT" | "BLOCK" | "UNBLOCK" | "ADVANCE"
+}
+
+fn set(cow: Str, setting: Setting) -> Request { :command(:set(parse_cow(cow), setting)) }
 
 fn parse_number(word: Str) -> Int { word.parse_digits(10) else fail Rejection.bad }
 
 fn parse_cow(word: Str) -> CowId { CowId(parse_number(word)) }
+
+fn parse_grams(word: Str) -> Grams { Grams.of(parse_number(word)) else fail Rejection.bad }
+
+fn parse_step(word: Str) -> Step { Step.of(parse_number(word)) else fail Rejection.bad }
+
+fn parse_permission(interval: Str, grams: Str, overdue: Str) -> Permission {
+  (min_interval, overdue_after) = (parse_number(interval), parse_number(overdue))
+  if min_interval > overdue_after { fail Rejection.bad }
+  Permission { min_interval, min_yield: parse_grams(grams), overdue_after }
+}

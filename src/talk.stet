@@ -3,6 +3,7 @@ import net
 import shared_state
 import tasks
 import server/listener
+import ./commands
 import ./farm { Shared }
 import ./protocol
 import ./queries
@@ -31,8 +32,10 @@ pub fn handle_connection(edit connection: listener.Connection) {
 }
 
 fn respond(line: [u8]) -> Text {
-  query = protocol.parse(line)
-  shared_state.read(Shared, farm => queries.run(farm, query))
+  match protocol.parse(line) {
+    :query(query) => shared_state.read(Shared, farm => queries.run(farm, query))
+    :command(command) => shared_state.change(Shared, (farm, _) => commands.run(edit farm, command))
+  }
 }
 
 pub fn send_goodbye(socket: net.Conn, reason: listener.EndReason) {

@@ -1,0 +1,65 @@
+import ./helpers { field, number, send, send_all }
+
+test "a rejected request is told why, and changes nothing" {
+  var farm = Farm(3, 1)
+  before = send(edit farm, "HERD")
+  for (line, rejection) in [
+    ("", "unknown"),
+    ("cow 1", "unknown"),
+    ("COW", "args"),
+    ("HERD 1", "args"),
+    ("PERMIT 1 0 0", "args"),
+    ("COW daisy", "bad"),
+    ("COW 99999999999999999999", "bad"),
+    ("PERMIT 1 -1 0 10", "bad"),
+    ("PERMIT 1 11 0 10", "bad"),
+    ("ADVANCE 86401", "bad"),
+    ("COW 0", "missing"),
+    ("BLOCK 4", "missing"),
+  ] {
+    expect send(edit farm, line) == "ERR {rejection}"
+  }
+
+  expect send(edit farm, "HERD") == before
+}
+
+test "a permission is set for one cow, and decides her verdict" {
+  var farm = Farm(2, 1)
+  other = send(edit farm, "COW 2")
+  for (request, verdict) in [
+    ("PERMIT 1 90000 0 99000", "too_soon"),
+    ("PERMIT 1 0 90000 99000", "low_yield"),
+    ("PERMIT 1 0 0 0", "overdue"),
+    ("PERMIT 1 1 2 99000", "due"),
+    ("BLOCK 1", "blocked"),
+    ("UNBLOCK 1", "due"),
+  ] {
+    expect send(edit farm, request) == "OK"
+    expect field(send(edit farm, "COW 1"), "verdict") == verdict
+  }
+
+  expect send(edit farm, "COW 1").contains(" min_interval=1 min_yield=2 overdue_after=99000")
+  expect send(edit farm, "COW 2") == other
+}
+
+test "ADVANCE moves the clock" {
+  var farm = Farm(1, 1)
+  send_all(edit farm, ["BLOCK 1"])
+  elapsed = number(send(edit farm, "COW 1"), "elapsed")
+  expect send(edit farm, "ADVANCE 86400") == "OK time=86400"
+  expect send(edit farm, "ADVANCE 0") == "OK time=86400"
+  expect number(send(edit farm, "COW 1"), "elapsed") == elapsed + 86_400
+}
+
+test "OVERDUE lists the overdue cows, with the longest wait first" {
+  var farm = Farm(9, 1)
+  expect send(edit farm, "OVERDUE") == "OK 0"
+  for cow in 1..=6 { send_all(edit farm, ["PERMIT {cow} 0 0 0"]) }
+  send_all(edit farm, ["BLOCK 2"])
+
+  reply = send(edit farm, "OVERDUE")
+  lines = reply.lines()
+  expect lines[0] == "OK 5"
+  expect lines[1..].map(line => number(line, "cow")).sorted() == [1, 3, 4, 5, 6]
+  expect lines[1..].map(line => -number(line, "elapsed")).is_sorted()
+}
