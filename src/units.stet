@@ -12,3 +12,6 @@ pub const day = 24 * hour
 
 // Cows are numbered from 1.
 pub type CowId = distinct Int
+
+// The quarters of an udder: left and right, front and rear. An array of four is in this order.
+pub type Quarter = lf | rf | lr | rr

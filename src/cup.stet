@@ -1,0 +1,114 @@
+// One teat cup during one milking. It knows nothing of the other three.
+import ./units { Grams, minute, Seconds }
+
+const attach_seconds = 10
+const max_attempts = 3
+
+// The flow has faded once it has been under this many grams a second for this long.
+const fade_flow = 2
+const fade_seconds = 10
+
+// A cup comes off after this long even if milk is still flowing, to spare the teat.
+const max_seconds_on = 15 * minute
+
+// What the robot does with a cup in one second.
+pub type Action = rest | attach | draw
+
+// What the cup's sensors report for that second. After `attach` or `draw`, `nothing` means that the
+// cup isn't on the teat.
+pub type Signal = nothing | attached | milk(Sample)
+pub data Sample { grams: Grams }
+
+// Only a cup that ends as `done` has emptied its quarter.
+pub table CupState | has_ended: Bool {
+  waiting          | false
+  attaching        | false
+  on               | false
+  done             | true
+  failed           | true
+  timed_out        | true
+}
+
+pub type Mishap = missed | kicked
+
+pub type Cup {
+  pub readonly state: CupState = :waiting,
+  pub readonly attempts: Size = 0,
+  pub readonly grams: Grams = 0,
+  pub readonly seconds: Seconds = 0,      // How long it has been attaching, or on.
+  pub readonly low_seconds: Seconds = 0,  // How long the flow has been low without a break.
+}
+  claim @attempts <= max_attempts and (@state is not :waiting or @attempts < max_attempts)
+  claim @state is not :on or @seconds < max_seconds_on
+
+pub fn Cup.new() -> Cup { Cup {} }
+
+pub fn Cup.action(self) -> Action {
+  match @state {
+    :attaching => if @seconds == attach_seconds - 1 { :attach } else { :rest }
+    :on => :draw
+    :waiting | :done | :failed | :timed_out => :rest
+  }
+}
+
+// The arm starts to look for the teat.
+pub fn Cup.begin_attaching(edit self) {
+  require @state is :waiting
+
+  @enter(:attaching)
+  @attempts += 1
+}
+
+// Takes in one second.
+pub fn Cup.sense(edit self, signal: Signal) -> Mishap? {
+  // A cup is done exactly when its flow has been low for long enough, and it counts all its milk.
+  claim if old @state is :on and signal is :milk(sample) {
+    @grams == old @grams + sample.grams
+      and @low_seconds == (if sample.grams < fade_flow { old @low_seconds + 1 } else { 0 })
+      and (@state is :done) == (@low_seconds >= fade_seconds)
+  }
+
+  // It's never pulled off a teat that's still flowing, until the time limit.
+  claim if old @state is :on and signal is :milk(sample) and sample.grams >= fade_flow {
+    @state is :on or old @seconds + 1 == max_seconds_on
+  }
+
+  // A quarter is never taken for empty unless its flow was measured.
+  claim if @state is :done {
+    old @state is :done or (old @state is :on and signal is :milk(_))
+  }
+
+  match (@action(), signal) {
+    (:rest, _) => if @state is :attaching { @seconds += 1 }
+    (:attach, :attached) => @enter(:on)
+    (:attach, _) => return @retry(:missed)
+    (:draw, :milk(sample)) => @draw(sample)
+    (:draw, _) => return @retry(:kicked)
+  }
+
+  none
+}
+
+fn Cup.enter(edit self, state: CupState) {
+  require state is not :waiting or @attempts < max_attempts
+
+  @state = state
+  @seconds = 0
+  @low_seconds = 0
+}
+
+fn Cup.retry(edit self, mishap: Mishap) -> Mishap {
+  @enter(if @attempts < max_attempts { :waiting } else { :failed })
+  mishap
+}
+
+fn Cup.draw(edit self, sample: Sample) {
+  @grams += sample.grams
+  @seconds += 1
+  @low_seconds = if sample.grams < fade_flow { @low_seconds + 1 } else { 0 }
+  if @low_seconds >= fade_seconds {
+    @state = :done
+  } else if @seconds >= max_seconds_on {
+    @state = :timed_out
+  }
+}
