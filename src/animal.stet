@@ -2,24 +2,81 @@
 import arrays
 import random { Rng }
 import ./cow { QuarterHistory }
-import ./units { Grams, hour, Time }
+import ./cup { Action, Sample, Signal }
+import ./units { day, Grams, hour, Seconds, Time }
 
 // Each quarter's share of the udder's milk, in percent. The rear quarters give more.
 const shares = [21, 21, 29, 29]
 
-type Gland { daily_yield: Grams }
+// As a quarter runs dry, it gives this fraction of what's left each second.
+const fade_divisor = 25
 
-pub type Animal { glands: [Gland; 4], pub readonly milked_at: Time }
+type Gland {
+  daily_yield: Grams,
+  peak_flow: Grams,  // In one second.
+  milk: Grams = 0,
+  seconds_drawn: Seconds = 0,
+}
+
+pub type Animal {
+  glands: [Gland; 4],
+  pub readonly filled_at: Time,  // When the milk in her glands was last brought up to date.
+  miss_chance: F64,              // For each attempt to attach a cup.
+  kick_chance: F64,              // For each second that a cup is on.
+}
 
 pub fn Animal.new(edit rng: Rng) -> Animal {
-  daily_yield = rng.between(20_000, 44_000)
+  (daily_yield, flow) = (rng.between(20_000, 44_000), rng.between(11, 18))
   glands = arrays.map(shares, share => Gland {
     daily_yield: daily_yield * (share + rng.between(-2, 2)) / 100,
+    peak_flow: flow + rng.between(-2, 2),
   })
 
-  Animal { glands, milked_at: -rng.between(0, 9 * hour) }
+  // Most cows are easy to milk, and a few are restless.
+  restlessness = rng.float().powi(4)
+  Animal {
+    glands,
+    filled_at: -rng.between(0, 9 * hour),
+    miss_chance: 0.02 + 0.2 * restlessness,
+    kick_chance: 0.0003 * restlessness,
+  }
 }
 
 pub fn Animal.history(self) -> [QuarterHistory; 4] {
   arrays.map(@glands, gland => QuarterHistory { daily_yield: gland.daily_yield })
+}
+
+// Adds the milk that she has made since her last milking began. A gland holds a day's milk at most.
+pub fn Animal.begin_milking(edit self, now: Time, edit rng: Rng) {
+  (elapsed, percent) = (now - @filled_at, rng.between(92, 108))
+  for edit gland in @glands {
+    made = gland.daily_yield * elapsed / day * percent / 100
+    gland.milk = min(gland.milk + made, gland.daily_yield)
+    gland.seconds_drawn = 0
+  }
+
+  @filled_at = now
+}
+
+// Returns what each cup's sensors see during one second.
+pub fn Animal.respond(edit self, actions: [Action; 4], edit rng: Rng) -> [Signal; 4] {
+  var signals: [Signal; 4] = [:nothing; 4]
+  for i, action in actions {
+    signals[i] = match action {
+      :rest => :nothing
+      :attach => if rng.chance(@miss_chance) { :nothing } else { :attached }
+      :draw => if rng.chance(@kick_chance) { :nothing } else { :milk(@glands[i].draw()) }
+    }
+  }
+
+  signals
+}
+
+// The flow rises as she lets her milk down, levels off, and fades.
+fn Gland.draw(edit self) -> Sample {
+  @seconds_drawn += 1
+  let_down = 3 + @seconds_drawn / 2
+  grams = min(min(let_down, @peak_flow), @milk.ceil_div(fade_divisor))
+  @milk -= grams
+  Sample { grams }
 }

@@ -16,7 +16,7 @@ pub fn Farm.new(size: HerdSize, seed: Int) -> Farm {
   var rng = random.new(seed), cows = Map<CowId, Cow>()
   for number in 1..=size {
     animal = Animal.new(edit rng)
-    cows[CowId(number)] = Cow(animal.history(), animal.milked_at)
+    cows[CowId(number)] = Cow(animal.history(), animal.filled_at)
   }
 
   Farm { cows }

@@ -1,0 +1,38 @@
+import ./cluster { Cluster }
+
+fn calm_animal(edit rng: Rng) -> Animal {
+  Animal { ..Animal.new(edit rng), filled_at: 0, miss_chance: 0.0, kick_chance: 0.0 }
+}
+
+fn Animal.stored(self) -> Int { @glands.sum(gland => gland.milk) }
+
+fn Animal.milk_out(edit self, edit rng: Rng) -> Cluster {
+  var cluster = Cluster()
+  while not cluster.has_ended() { _ = cluster.sense(@respond(cluster.actions(), edit rng)) }
+  cluster
+}
+
+test "after eight hours, a calm cow gives about a third of her daily yield" (seed: Int) {
+  var rng = random.new(seed)
+  var animal = calm_animal(edit rng)
+  animal.begin_milking(8 * hour, edit rng)
+  stored = animal.stored()
+  cluster = animal.milk_out(edit rng)
+
+  expect cluster.is_complete()
+  expect cluster.grams() + animal.stored() == stored and animal.stored() < 100
+  expect 30 <= 100 * cluster.grams() / animal.glands.sum(gland => gland.daily_yield) <= 36
+}
+
+test "milk that the robot misses stays in her udder, up to a day's worth" (seed: Int) {
+  var rng = random.new(seed)
+  var animal = Animal { ..calm_animal(edit rng), miss_chance: 1.0 }
+  animal.begin_milking(8 * hour, edit rng)
+  stored = animal.stored()
+  expect animal.milk_out(edit rng).grams() == 0
+
+  animal.begin_milking(9 * hour, edit rng)
+  expect animal.stored() > stored
+  animal.begin_milking(99 * day, edit rng)
+  expect animal.glands.all(gland => gland.milk == gland.daily_yield)
+}
