@@ -1,6 +1,7 @@
 // What the robot knows about one cow.
 import arrays
 import ./admission { Permission, Standing }
+import ./cluster { Cluster }
 import ./forecast { Forecast }
 import ./units { Grams, Time }
 
@@ -13,7 +14,7 @@ pub type Setting = permission(Permission) | blocked(Bool)
 pub type Cow {
   permission: Permission = Permission {},
   is_blocked: Bool = false,
-  is_incomplete: Bool = false,
+  pub readonly is_incomplete: Bool = false,
   emptied_at: Time,  // When her last complete milking began.
   forecasts: [Forecast; 4],
 }
@@ -40,4 +41,18 @@ pub fn Cow.standing(self, now: Time) -> Standing {
     elapsed: now - @emptied_at,
     expected_yield: @forecasts.sum(forecast => forecast.expected(now)),
   }
+}
+
+// Takes in a milking that has just ended.
+pub fn Cow.record_milking(edit self, began_at: Time, cluster: Cluster) {
+  // She counts as milked only if all four quarters were emptied.
+  claim @is_incomplete == cluster.cups.any(cup => cup.state is not :done)
+  claim @emptied_at == if @is_incomplete { old @emptied_at } else { began_at }
+
+  for i, cup in cluster.cups {
+    @forecasts[i].record(began_at, cup.grams, cup.state is :done)
+  }
+
+  @is_incomplete = not cluster.is_complete()
+  if not @is_incomplete { @emptied_at = began_at }
 }
