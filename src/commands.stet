@@ -6,8 +6,8 @@ import ./protocol { Command, Rejection }
 pub fn run(edit farm: Farm, command: Command) -> Text {
   match command {
     :set(id, setting) => {
-      edit cow = farm.cows.get(id) else fail Rejection.missing
-      cow.apply(setting)
+      if not farm.stall.cows.has(id) { fail Rejection.missing }
+      farm.stall.apply(id, setting)
       "OK"
     }
     :advance(seconds) => {

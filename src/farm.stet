@@ -4,13 +4,14 @@ import random
 import shared_state { SharedState }
 import ./animal { Animal }
 import ./cow { Cow }
+import ./stall { Stall }
 import ./units { CowId, Seconds, Time }
 
 pub type HerdSize = Int where 1 <= it <= 1_000
 
 pub shared port Shared = SharedState<Farm>
 
-pub type Farm { pub readonly now: Time = 0, pub cows: Map<CowId, Cow> }
+pub type Farm { pub readonly now: Time = 0, pub stall: Stall }
 
 pub fn Farm.new(size: HerdSize, seed: Int) -> Farm {
   var rng = random.new(seed), cows = Map<CowId, Cow>()
@@ -19,7 +20,7 @@ pub fn Farm.new(size: HerdSize, seed: Int) -> Farm {
     cows[CowId(number)] = Cow(animal.history(), animal.filled_at)
   }
 
-  Farm { cows }
+  Farm { stall: Stall(cows) }
 }
 
 pub fn share(take farm: Farm) -> SharedState<Farm> { shared_state.new(farm) }

@@ -1,5 +1,6 @@
 // The requests that only read the farm.
 import ./cow { Cow }
+import ./events { yes_or_no }
 import ./farm { Farm }
 import ./protocol { Query, Rejection }
 import ./units { CowId, Time }
@@ -7,8 +8,8 @@ import ./units { CowId, Time }
 // Returns the reply.
 pub fn run(farm: Farm, query: Query) -> Text {
   match query {
-    :cow(id) => "OK {cow_line(id, farm.cows.get(id) else fail Rejection.missing, farm.now)}"
-    :herd => listing(farm.cows.map((id, cow) => cow_line(id, cow, farm.now)))
+    :cow(id) => "OK {cow_line(id, farm.stall.cows.get(id) else fail Rejection.missing, farm.now)}"
+    :herd => listing(farm.stall.cows.map((id, cow) => cow_line(id, cow, farm.now)))
     :overdue => listing(overdue_lines(farm))
   }
 }
@@ -17,10 +18,6 @@ fn listing(lines: [Text]) -> Text {
   var reply = "OK {lines.size}"
   for line in lines { reply.add("\n{line}") }
   reply
-}
-
-fn yes_or_no(is_true: Bool) -> Str {
-  if is_true { "yes" } else { "no" }
 }
 
 fn cow_line(id: CowId, cow: Cow, now: Time) -> Text {
@@ -34,7 +31,7 @@ fn cow_line(id: CowId, cow: Cow, now: Time) -> Text {
 
 // The cow who has waited longest comes first.
 fn overdue_lines(farm: Farm) -> List<Text> {
-  farm.cows
+  farm.stall.cows
     .map((id, cow) => (id, cow.standing(farm.now)))
     .filter(((_, standing)) => standing.is_overdue())
     .sorted_by(((_, standing)) => -standing.elapsed)

@@ -1,0 +1,36 @@
+// What the robot reports, and how each report reads on the wire.
+import ./admission { Verdict }
+import ./cup { CupState, Mishap }
+import ./units { CowId, Grams, Quarter, Seconds }
+
+pub type Event =
+  | admitted(cow: CowId, verdict: Verdict, expected_yield: Grams)
+  | released(cow: CowId, verdict: Verdict)
+  | mishap(cow: CowId, quarter: Quarter, mishap: Mishap, attempt: Size)
+  | cup_ended(cow: CowId, quarter: Quarter, state: CupState, grams: Grams)
+  | milked(Milking)
+
+pub data Milking { cow: CowId, yields: [Grams; 4], duration: Seconds, is_complete: Bool }
+
+pub fn yes_or_no(is_true: Bool) -> Str {
+  if is_true { "yes" } else { "no" }
+}
+
+pub fn Event.line(self) -> Text {
+  match self {
+    :admitted(cow, verdict, expected_yield) =>
+      "event=admitted cow={cow} verdict={verdict.name} expected={expected_yield}"
+    :released(cow, verdict) => "event=released cow={cow} verdict={verdict.name}"
+    :mishap(cow, quarter, mishap, attempt) =>
+      "event={mishap.name} cow={cow} teat={quarter.name} attempt={attempt}"
+    :cup_ended(cow, quarter, state, grams) =>
+      "event=cup cow={cow} teat={quarter.name} result={state.name} yield={grams}"
+    :milked(milking) => milking.line()
+  }
+}
+
+fn Milking.line(self) -> Text {
+  var line = "event=milked cow={@cow} yield={@yields.sum()}"
+  for i, grams in @yields { line.add(" {Quarter.all[i].name}={grams}") }
+  line + " duration={@duration} complete={yes_or_no(@is_complete)}"
+}
