@@ -3,13 +3,15 @@ import arrays
 import random { Rng }
 import ./cow { QuarterHistory }
 import ./cup { Action, Sample, Signal }
-import ./units { day, Grams, hour, Seconds, Time }
+import ./units { day, Grams, hour, minute, Seconds, Time }
 
 // Each quarter's share of the udder's milk, in percent. The rear quarters give more.
 const shares = [21, 21, 29, 29]
 
 // As a quarter runs dry, it gives this fraction of what's left each second.
 const fade_divisor = 25
+
+const shortest_gap = 30 * minute  // Between two visits that she chooses to make.
 
 type Gland {
   daily_yield: Grams,
@@ -20,9 +22,11 @@ type Gland {
 
 pub type Animal {
   glands: [Gland; 4],
-  pub readonly filled_at: Time,  // When the milk in her glands was last brought up to date.
-  miss_chance: F64,              // For each attempt to attach a cup.
-  kick_chance: F64,              // For each second that a cup is on.
+  pub readonly filled_at: Time,   // When the milk in her glands was last brought up to date.
+  pub readonly arrives_at: Time,  // When she next joins the queue, or when she joined it.
+  usual_gap: Seconds,
+  miss_chance: F64,  // For each attempt to attach a cup.
+  kick_chance: F64,  // For each second that a cup is on.
 }
 
 pub fn Animal.new(edit rng: Rng) -> Animal {
@@ -34,9 +38,12 @@ pub fn Animal.new(edit rng: Rng) -> Animal {
 
   // Most cows are easy to milk, and a few are restless.
   restlessness = rng.float().powi(4)
+  usual_gap = rng.between(2 * hour, 6 * hour)
   Animal {
     glands,
     filled_at: -rng.between(0, 9 * hour),
+    arrives_at: rng.between(1, usual_gap),
+    usual_gap,
     miss_chance: 0.02 + 0.2 * restlessness,
     kick_chance: 0.0003 * restlessness,
   }
@@ -44,6 +51,11 @@ pub fn Animal.new(edit rng: Rng) -> Animal {
 
 pub fn Animal.history(self) -> [QuarterHistory; 4] {
   arrays.map(@glands, gland => QuarterHistory { daily_yield: gland.daily_yield })
+}
+
+pub fn Animal.plan_next_visit(edit self, now: Time, edit rng: Rng) {
+  spread = @usual_gap - shortest_gap
+  @arrives_at = now + shortest_gap + rng.between(0, spread) + rng.between(0, spread)
 }
 
 // Adds the milk that she has made since her last milking began. A gland holds a day's milk at most.

@@ -1,4 +1,4 @@
-import ./helpers { field, number, send, send_all }
+import ./helpers { events_after, field, number, send, send_all }
 
 test "a rejected request is told why, and changes nothing" {
   var farm = Farm(3, 1)
@@ -16,6 +16,7 @@ test "a rejected request is told why, and changes nothing" {
     ("ADVANCE 86401", "bad"),
     ("COW 0", "missing"),
     ("BLOCK 4", "missing"),
+    ("EVENTS 1", "missing"),
   ] {
     expect send(edit farm, line) == "ERR {rejection}"
   }
@@ -62,4 +63,36 @@ test "OVERDUE lists the overdue cows, with the longest wait first" {
   expect lines[0] == "OK 5"
   expect lines[1..].map(line => number(line, "cow")).sorted() == [1, 3, 4, 5, 6]
   expect lines[1..].map(line => -number(line, "elapsed")).is_sorted()
+}
+
+test "STATUS shows each cup while a cow is milked" {
+  var farm = Farm(1, 1)
+  expect send(edit farm, "STATUS") == "OK time=0 last_event=0 queue=0 tank=0 state=idle"
+  while farm.stall.phase is not :milking(_) { farm.advance(1) }
+  farm.advance(5)
+  expect send(edit farm, "STATUS")
+    .ends_with(" state=milking cow=1 lf=attaching:0 rf=waiting:0 lr=waiting:0 rr=waiting:0")
+}
+
+test "cows wander in by themselves, and are milked two or three times a day" {
+  var farm = Farm(50, each(1, 2))
+  send_all(edit farm, ["ADVANCE 86400", "ADVANCE 86400"])
+  events = events_after(edit farm, 0)
+  milkings = events.filter(line => field(line, "event") == "milked")
+  expect 2 * 100 <= milkings.size <= 3 * 100
+  expect Set.of(milkings.map(line => number(line, "cow"))).size == 50
+  expect events.any(line => field(line, "event") == "released")
+  expect send(edit farm, "EVENTS 0").starts_with("OK 1000\n")
+}
+
+test "a seed gives the same run, however the time is cut up" {
+  var at_once = Farm(9, 7), in_steps = Farm(9, 7), other = Farm(9, 8)
+  send_all(edit at_once, ["ADVANCE 30000"])
+  send_all(edit other, ["ADVANCE 30000"])
+  for _ in 0..100 {
+    send_all(edit in_steps, ["ADVANCE 1", "STATUS", "ADVANCE 299"])
+  }
+
+  expect events_after(edit in_steps, 0) == events_after(edit at_once, 0)
+  expect events_after(edit other, 0) != events_after(edit at_once, 0)
 }

@@ -29,3 +29,14 @@ pub fn field(line: Str, key: Str) -> Text {
 }
 
 pub fn number(line: Str, key: Str) -> Int { field(line, key).to_int() else panic("not a number") }
+
+// Polls for every event after an id, a page at a time.
+pub fn events_after(edit farm: Farm, id: Int) -> List<Text> {
+  var events = List<Text>()
+  loop {
+    reply = send(edit farm, "EVENTS {id + events.size}")
+    expect reply.starts_with("OK ")
+    if reply == "OK 0" { return events }
+    for line in reply.lines()[1..] { events.push(line) }
+  }
+}

@@ -3,13 +3,14 @@ import cli
 import net
 import tasks
 import server/listener
-import ./farm { Farm, HerdSize, Shared }
+import ./farm { Farm, Shared }
+import ./herd { HerdSize }
 import ./talk
 
 data Options is cli.Cli {
   listen: net.Address,  // where clients connect
   cows: HerdSize = 50,  // how many cows are in the herd
-  seed: Int = 1,        // the same seed makes the same herd
+  seed: Int = 1,        // the same seed makes the same herd, which does the same things
 }
 
 // The exit code is 2 for a bad option, and 1 for any other failure.

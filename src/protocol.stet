@@ -8,13 +8,13 @@ pub type Rejection =
   | unknown  // There's no such command.
   | args     // It has the wrong number of arguments.
   | bad      // An argument is malformed or out of range.
-  | missing  // There's no such cow.
+  | missing  // There's no such cow, or no such event yet.
 
 // Other clients wait while the farm advances, so one request can only take it this far.
 pub type Step = Int where 0 <= it <= day
 
 pub type Request = query(Query) | command(Command)
-pub type Query = cow(CowId) | herd | overdue
+pub type Query = cow(CowId) | herd | overdue | status | events(after: Int)
 pub type Command = set(CowId, Setting) | advance(Step)
 
 pub fn parse(line: [u8]) -> Request {
@@ -23,6 +23,8 @@ pub fn parse(line: [u8]) -> Request {
     ["COW", cow] => :query(:cow(parse_cow(cow)))
     ["HERD"] => :query(:herd)
     ["OVERDUE"] => :query(:overdue)
+    ["STATUS"] => :query(:status)
+    ["EVENTS", after] => :query(:events(parse_number(after)))
     ["PERMIT", cow, interval, grams, overdue] =>
       set(cow, :permission(parse_permission(interval, grams, overdue)))
     ["BLOCK", cow] => set(cow, :blocked(true))
@@ -34,7 +36,8 @@ pub fn parse(line: [u8]) -> Request {
 }
 
 fn is_command(word: Str) -> Bool {
-  word is "COW" | "HERD" | "OVERDUE" | "PERMIT" | "BLOCK" | "UNBLOCK" | "ADVANCE"
+  word is "COW" | "HERD" | "OVERDUE" | "STATUS" | "EVENTS" | "PERMIT" | "BLOCK" | "UNBLOCK"
+    | "ADVANCE"
 }
 
 fn set(cow: Str, setting: Setting) -> Request { :command(:set(parse_cow(cow), setting)) }

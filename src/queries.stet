@@ -3,7 +3,10 @@ import ./cow { Cow }
 import ./events { yes_or_no }
 import ./farm { Farm }
 import ./protocol { Query, Rejection }
-import ./units { CowId, Time }
+import ./stall { Phase }
+import ./units { CowId, Quarter, Time }
+
+const events_per_page = 1_000
 
 // Returns the reply.
 pub fn run(farm: Farm, query: Query) -> Text {
@@ -11,6 +14,8 @@ pub fn run(farm: Farm, query: Query) -> Text {
     :cow(id) => "OK {cow_line(id, farm.stall.cows.get(id) else fail Rejection.missing, farm.now)}"
     :herd => listing(farm.stall.cows.map((id, cow) => cow_line(id, cow, farm.now)))
     :overdue => listing(overdue_lines(farm))
+    :status => "OK {status_line(farm)}"
+    :events(after) => listing(event_lines(farm, after))
   }
 }
 
@@ -36,4 +41,32 @@ fn overdue_lines(farm: Farm) -> List<Text> {
     .filter(((_, standing)) => standing.is_overdue())
     .sorted_by(((_, standing)) => -standing.elapsed)
     .map(((id, standing)) => "cow={id} elapsed={standing.elapsed}")
+}
+
+fn status_line(farm: Farm) -> Text {
+  stall = farm.stall
+  "time={farm.now} last_event={farm.journal.last_id} queue={farm.herd.queue_size(farm.now)}"
+    + " tank={stall.tank} {phase_fields(stall.phase)}"
+}
+
+fn phase_fields(phase: Phase) -> Text {
+  match phase {
+    :idle => "state=idle"
+    :releasing(_) => "state=releasing"
+    :milking(visit) => {
+      var fields = "state=milking cow={visit.cow}"
+      for i, cup in visit.cluster.cups {
+        fields.add(" {Quarter.all[i].name}={cup.state.name}:{cup.grams}")
+      }
+
+      fields
+    }
+  }
+}
+
+fn event_lines(farm: Farm, after: Int) -> List<Text> {
+  // A poller that's ahead of the journal has been talking to an earlier run, and needs to know.
+  if after > farm.journal.last_id { fail Rejection.missing }
+  farm.journal.after(after, events_per_page)
+    .map(entry => "id={entry.id} time={entry.time} {entry.event.line()}")
 }
