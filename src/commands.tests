@@ -67,7 +67,7 @@ test "OVERDUE lists the overdue cows, with the longest wait first" {
 
 test "STATUS shows each cup while a cow is milked" {
   var farm = Farm(1, 1)
-  expect send(edit farm, "STATUS") == "OK time=0 last_event=0 queue=0 tank=0 state=idle"
+  expect send(edit farm, "STATUS") == "OK time=0 last_event=0 queue=0 tank=0 drain=0 state=idle"
   while farm.stall.phase is not :milking(_) { farm.advance(1) }
   farm.advance(5)
   expect send(edit farm, "STATUS")
@@ -95,4 +95,15 @@ test "a seed gives the same run, however the time is cut up" {
 
   expect events_after(edit in_steps, 0) == events_after(edit at_once, 0)
   expect events_after(edit other, 0) != events_after(edit at_once, 0)
+}
+
+test "HOLD keeps a cow's milk out of the tank until UNHOLD" {
+  var farm = Farm(1, 1)
+  send_all(edit farm, ["HOLD 1", "PERMIT 1 0 0 0", "BLOCK 1", "UNBLOCK 1", "ADVANCE 86400"])
+  expect field(send(edit farm, "COW 1"), "hold") == "yes"
+  status = send(edit farm, "STATUS")
+  expect number(status, "tank") == 0 and number(status, "drain") > 10_000
+
+  send_all(edit farm, ["UNHOLD 1", "ADVANCE 86400"])
+  expect number(send(edit farm, "STATUS"), "tank") > 10_000
 }

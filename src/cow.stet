@@ -9,11 +9,12 @@ import ./units { Grams, Time }
 pub data QuarterHistory { daily_yield: Grams }
 
 // Something that a caller decides about a cow.
-pub type Setting = permission(Permission) | blocked(Bool)
+pub type Setting = permission(Permission) | blocked(Bool) | hold(Bool)
 
 pub type Cow {
   permission: Permission = Permission {},
   is_blocked: Bool = false,
+  pub readonly is_on_hold: Bool = false,
   pub readonly is_incomplete: Bool = false,
   emptied_at: Time,  // When her last complete milking began.
   forecasts: [Forecast; 4],
@@ -30,6 +31,7 @@ pub fn Cow.apply(edit self, setting: Setting) {
   match setting {
     :permission(permission) => @permission = permission
     :blocked(is_blocked) => @is_blocked = is_blocked
+    :hold(is_on_hold) => @is_on_hold = is_on_hold
   }
 }
 

@@ -1,6 +1,7 @@
 // What the robot reports, and how each report reads on the wire.
 import ./admission { Verdict }
 import ./cup { CupState, Mishap }
+import ./routing { Destination }
 import ./units { CowId, Grams, Quarter, Seconds }
 
 pub type Event =
@@ -9,8 +10,16 @@ pub type Event =
   | mishap(cow: CowId, quarter: Quarter, mishap: Mishap, attempt: Size)
   | cup_ended(cow: CowId, quarter: Quarter, state: CupState, grams: Grams)
   | milked(Milking)
+  | rinsed
 
-pub data Milking { cow: CowId, yields: [Grams; 4], duration: Seconds, is_complete: Bool }
+pub data Milking {
+  cow: CowId,
+  yields: [Grams; 4],
+  duration: Seconds,
+  is_complete: Bool,
+  was_held: Bool,
+  destination: Destination,
+}
 
 pub fn yes_or_no(is_true: Bool) -> Str {
   if is_true { "yes" } else { "no" }
@@ -26,11 +35,14 @@ pub fn Event.line(self) -> Text {
     :cup_ended(cow, quarter, state, grams) =>
       "event=cup cow={cow} teat={quarter.name} result={state.name} yield={grams}"
     :milked(milking) => milking.line()
+    :rinsed => "event=rinsed"
   }
 }
 
 fn Milking.line(self) -> Text {
   var line = "event=milked cow={@cow} yield={@yields.sum()}"
   for i, grams in @yields { line.add(" {Quarter.all[i].name}={grams}") }
-  line + " duration={@duration} complete={yes_or_no(@is_complete)}"
+  line
+    + " duration={@duration} complete={yes_or_no(@is_complete)}"
+    + " hold={yes_or_no(@was_held)} to={@destination.name}"
 }

@@ -29,6 +29,8 @@ pub fn parse(line: [u8]) -> Request {
       set(cow, :permission(parse_permission(interval, grams, overdue)))
     ["BLOCK", cow] => set(cow, :blocked(true))
     ["UNBLOCK", cow] => set(cow, :blocked(false))
+    ["HOLD", cow] => set(cow, :hold(true))
+    ["UNHOLD", cow] => set(cow, :hold(false))
     ["ADVANCE", seconds] => :command(:advance(parse_step(seconds)))
     [word, ..] if is_command(word) => fail Rejection.args
     else => fail Rejection.unknown
@@ -36,8 +38,8 @@ pub fn parse(line: [u8]) -> Request {
 }
 
 fn is_command(word: Str) -> Bool {
-  word is "COW" | "HERD" | "OVERDUE" | "STATUS" | "EVENTS" | "PERMIT" | "BLOCK" | "UNBLOCK"
-    | "ADVANCE"
+  word is "COW" | "HERD" | "OVERDUE" | "STATUS" | "EVENTS" | "PERMIT" | "BLOCK" | "UNBLOCK" | "HOLD"
+    | "UNHOLD" | "ADVANCE"
 }
 
 fn set(cow: Str, setting: Setting) -> Request { :command(:set(parse_cow(cow), setting)) }

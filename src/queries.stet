@@ -30,6 +30,7 @@ fn cow_line(id: CowId, cow: Cow, now: Time) -> Text {
   permission = standing.permission
   "cow={id} verdict={standing.verdict().name} elapsed={standing.elapsed}"
     + " expected={standing.expected_yield} incomplete={yes_or_no(standing.is_incomplete)}"
+    + " hold={yes_or_no(cow.is_on_hold)}"
     + " min_interval={permission.min_interval} min_yield={permission.min_yield}"
     + " overdue_after={permission.overdue_after}"
 }
@@ -46,13 +47,14 @@ fn overdue_lines(farm: Farm) -> List<Text> {
 fn status_line(farm: Farm) -> Text {
   stall = farm.stall
   "time={farm.now} last_event={farm.journal.last_id} queue={farm.herd.queue_size(farm.now)}"
-    + " tank={stall.tank} {phase_fields(stall.phase)}"
+    + " tank={stall.totals.tank} drain={stall.totals.drain} {phase_fields(stall.phase)}"
 }
 
 fn phase_fields(phase: Phase) -> Text {
   match phase {
     :idle => "state=idle"
     :releasing(_) => "state=releasing"
+    :rinsing(_) => "state=rinsing"
     :milking(visit) => {
       var fields = "state=milking cow={visit.cow}"
       for i, cup in visit.cluster.cups {

@@ -4,26 +4,77 @@ import ./cluster { Cluster }
 import ./cow { Cow, Setting }
 import ./cup { Signal }
 import ./events { Event, Milking }
-import ./units { CowId, Grams, Quarter, Seconds, Time }
+import ./routing { Totals }
+import ./units { CowId, minute, Quarter, Seconds, Time }
 
 // How long a released cow takes to walk through.
 const release_seconds = 20
 
-pub data Visit { cow: CowId, began_at: Time, cluster: Cluster }
+const rinse_seconds = 3 * minute
 
-pub type Phase = idle | releasing(seconds_left: Seconds) | milking(Visit)
+pub data Visit {
+  cow: CowId,
+  began_at: Time,
+  cluster: Cluster,
+  was_held: Bool,  // She has been on hold at some moment of this visit.
+}
+
+pub type Phase =
+  | idle
+  | releasing(seconds_left: Seconds)
+  | milking(Visit)
+  | rinsing(seconds_left: Seconds)
 
 pub type Stall {
   pub readonly cows: Map<CowId, Cow>,
   pub readonly phase: Phase = :idle,
-  pub readonly tank: Grams = 0,
+  pub readonly totals: Totals = Totals {},
+}
+  // **Holds.** A hold marks the visit that's under way, and only `apply` can begin or end one.
+  claim if @phase is :milking(visit) and is_held(@cows, visit.cow) { visit.was_held }
+  claim every pub method except [apply] {
+    every id: CowId { is_held(@cows, id) == is_held(old @cows, id) }
+  }
+
+  // A marked visit stays marked until the rinse begins.
+  claim every pub method {
+    if old @phase is :milking(visit) and visit.was_held {
+      (@phase is :milking(later) and later.was_held) or @phase == :rinsing(rinse_seconds)
+    }
+  }
+
+  // The tank only gets milk at the end of a visit that was never marked, and that needs no rinse.
+  claim every pub method {
+    if @totals.tank != old @totals.tank {
+      old @phase is :milking(visit) and not visit.was_held and @phase is :idle
+    }
+  }
+
+  // **Rinsing.** Milk that goes anywhere else starts a rinse, and nothing cuts a rinse short.
+  claim every pub method {
+    if @totals.drain != old @totals.drain { @phase == :rinsing(rinse_seconds) }
+  }
+  claim every pub method {
+    if old @phase is :rinsing(left) and left > 1 { @phase is :rinsing(later) and later >= left - 1 }
+  }
+
+spec fn is_held(cows: Map<CowId, Cow>, id: CowId) -> Bool {
+  cows.get(id) is some(cow) and cow.is_on_hold
 }
 
 pub fn Stall.new(take cows: Map<CowId, Cow>) -> Stall { Stall { cows } }
 
 pub fn Stall.apply(edit self, id: CowId, setting: Setting) {
+  claim every other: CowId {
+    is_held(@cows, other)
+      == if other == id and setting is :hold(is_on) { is_on } else { is_held(old @cows, other) }
+  }
+
   edit cow = @cows.get(id) else panic("the cow isn't in the herd")
   cow.apply(setting)
+  if cow.is_on_hold and @phase is :milking(visit) and visit.cow == id {
+    @phase = :milking(Visit { ..visit, was_held: true })
+  }
 }
 
 // Admits or releases the cow at the gate.
@@ -44,7 +95,7 @@ pub fn Stall.greet(edit self, id: CowId, now: Time, edit events: List<Event>) {
   }
 
   events.push(:admitted(id, verdict, standing.expected_yield))
-  @phase = :milking(Visit { cow: id, began_at: now, cluster: Cluster() })
+  @phase = :milking(Visit { cow: id, began_at: now, cluster: Cluster(), was_held: cow.is_on_hold })
 }
 
 // Takes in the second that ends at `now`. The signals only matter during a milking.
@@ -52,6 +103,11 @@ pub fn Stall.tick(edit self, signals: [Signal; 4], now: Time, edit events: List<
   match @phase {
     :idle => {}
     :releasing(left) => @phase = if left > 1 { :releasing(left - 1) } else { :idle }
+    :rinsing(left) if left > 1 => @phase = :rinsing(left - 1)
+    :rinsing(_) => {
+      events.push(:rinsed)
+      @phase = :idle
+    }
     :milking(before) => {
       visit = Visit { ..before, cluster: sense(before, signals, edit events) }
       if not visit.cluster.has_ended() {
@@ -61,9 +117,10 @@ pub fn Stall.tick(edit self, signals: [Signal; 4], now: Time, edit events: List<
 
       edit cow = @cows.get(visit.cow) else panic("only a cow of the herd is admitted")
       cow.record_milking(visit.began_at, visit.cluster)
-      @tank += visit.cluster.grams()
-      events.push(:milked(report(visit, now)))
-      @phase = :idle
+      milking = report(visit, now)
+      @totals.add(milking.destination, visit.cluster.grams())
+      @phase = if milking.destination is :tank { :idle } else { :rinsing(rinse_seconds) }
+      events.push(:milked(milking))
     }
   }
 }
@@ -88,5 +145,7 @@ fn report(visit: Visit, now: Time) -> Milking {
     yields: arrays.map(visit.cluster.cups, cup => cup.grams),
     duration: now - visit.began_at,
     is_complete: visit.cluster.is_complete(),
+    was_held: visit.was_held,
+    destination: routing.destination(visit.was_held),
   }
 }

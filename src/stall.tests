@@ -53,11 +53,12 @@ test "a cow who is due is milked, and is released if she comes straight back" {
     "event=cup cow=1 teat=rf result=done yield=1000",
     "event=cup cow=1 teat=lr result=done yield=1000",
     "event=cup cow=1 teat=rr result=done yield=1000",
-    "event=milked cow=1 yield=4000 lf=1000 rf=1000 lr=1000 rr=1000 duration=150 complete=yes",
+    "event=milked cow=1 yield=4000 lf=1000 rf=1000 lr=1000 rr=1000 duration=150 complete=yes"
+      + " hold=no to=tank",
   ]
   expect rig.visit(daisy) == ["event=released cow=1 verdict=too_soon"]
   expect rig.visit(clover)[0].starts_with("event=admitted cow=2 ")
-  expect rig.stall.tank == 8_000
+  expect rig.stall.totals == Totals { tank: 8_000 }
 }
 
 test "failed attachments are reported, and the cow may come straight back" {
@@ -74,4 +75,37 @@ test "failed attachments are reported, and the cow may come straight back" {
   rig.stuck_teat = none
   expect rig.visit(daisy)[0].starts_with("event=admitted cow=1 verdict=incomplete ")
   expect rig.visit(daisy) == ["event=released cow=1 verdict=too_soon"]
+}
+
+test "a held cow's milk goes down the drain, and the line is rinsed before the next cow" {
+  var rig = Rig()
+  rig.stall.apply(daisy, :hold(true))
+  rig.greet(daisy)
+  rig.wait(150 + 179)
+  expect rig.stall.phase == :rinsing(1)
+  lines = rig.finish().last_items(2)
+  expect lines[0].ends_with(" to=drain") and lines[1] == "event=rinsed"
+
+  _ = rig.visit(clover)
+  expect rig.stall.totals == Totals { tank: 4_000, drain: 4_000 }
+}
+
+test "a hold at any second of a milking diverts all of it, even if it's lifted again" {
+  var rig = Rig()
+  rig.greet(daisy)
+  rig.wait(each(0..150))
+  rig.stall.apply(daisy, :hold(true))
+  if each(false, true) { rig.stall.apply(daisy, :hold(false)) }
+  expect rig.finish().last() == "event=rinsed"
+  expect rig.stall.totals == Totals { drain: 4_000 }
+}
+
+test "a hold on another cow, or one that was lifted before the visit, diverts nothing" {
+  var rig = Rig()
+  rig.stall.apply(daisy, :hold(true))
+  rig.stall.apply(daisy, :hold(false))
+  rig.greet(daisy)
+  rig.stall.apply(clover, :hold(true))
+  expect not rig.finish().has("event=rinsed")
+  expect rig.stall.totals == Totals { tank: 4_000 }
 }
