@@ -2,7 +2,7 @@
 import arrays
 import random { Rng }
 import ./cow { QuarterHistory }
-import ./cup { Action, Sample, Signal }
+import ./cup { Action, Conductivity, Sample, Signal }
 import ./units { day, Grams, hour, minute, Seconds, Time }
 
 // Each quarter's share of the udder's milk, in percent. The rear quarters give more.
@@ -16,6 +16,7 @@ const shortest_gap = 30 * minute  // Between two visits that she chooses to make
 type Gland {
   daily_yield: Grams,
   peak_flow: Grams,  // In one second.
+  conductivity: Conductivity,
   milk: Grams = 0,
   seconds_drawn: Seconds = 0,
 }
@@ -31,9 +32,11 @@ pub type Animal {
 
 pub fn Animal.new(edit rng: Rng) -> Animal {
   (daily_yield, flow) = (rng.between(20_000, 44_000), rng.between(11, 18))
+  conductivity = rng.between(4_300, 6_300)
   glands = arrays.map(shares, share => Gland {
     daily_yield: daily_yield * (share + rng.between(-2, 2)) / 100,
     peak_flow: flow + rng.between(-2, 2),
+    conductivity: conductivity + rng.between(-150, 150),
   })
 
   // Most cows are easy to milk, and a few are restless.
@@ -50,7 +53,10 @@ pub fn Animal.new(edit rng: Rng) -> Animal {
 }
 
 pub fn Animal.history(self) -> [QuarterHistory; 4] {
-  arrays.map(@glands, gland => QuarterHistory { daily_yield: gland.daily_yield })
+  arrays.map(@glands, gland => QuarterHistory {
+    daily_yield: gland.daily_yield,
+    conductivity: gland.conductivity,
+  })
 }
 
 pub fn Animal.plan_next_visit(edit self, now: Time, edit rng: Rng) {
@@ -77,7 +83,7 @@ pub fn Animal.respond(edit self, actions: [Action; 4], edit rng: Rng) -> [Signal
     signals[i] = match action {
       :rest => :nothing
       :attach => if rng.chance(@miss_chance) { :nothing } else { :attached }
-      :draw => if rng.chance(@kick_chance) { :nothing } else { :milk(@glands[i].draw()) }
+      :draw => if rng.chance(@kick_chance) { :nothing } else { :milk(@glands[i].draw(edit rng)) }
     }
   }
 
@@ -85,10 +91,10 @@ pub fn Animal.respond(edit self, actions: [Action; 4], edit rng: Rng) -> [Signal
 }
 
 // The flow rises as she lets her milk down, levels off, and fades.
-fn Gland.draw(edit self) -> Sample {
+fn Gland.draw(edit self, edit rng: Rng) -> Sample {
   @seconds_drawn += 1
   let_down = 3 + @seconds_drawn / 2
   grams = min(min(let_down, @peak_flow), @milk.ceil_div(fade_divisor))
   @milk -= grams
-  Sample { grams }
+  Sample { grams, conductivity: @conductivity * rng.between(97, 103) / 100 }
 }

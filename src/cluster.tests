@@ -18,7 +18,7 @@ fn Teat.respond(edit self, action: Action) -> Signal {
 
       grams = min(@milk, 10)
       @milk -= grams
-      :milk(Sample { grams })
+      :milk(Sample { grams, conductivity: 5_000 })
     }
   }
 }
@@ -79,8 +79,11 @@ test "a short pause in the flow doesn't take a cup off" {
   var cluster = Cluster()
   for _ in 0..10 { _ = cluster.sense([:attached; 4]) }
   for _ in 0..3 {
-    for _ in 0..9 { _ = cluster.sense([:milk(Sample { grams: 1 }); 4]) }
-    _ = cluster.sense([:milk(Sample { grams: 2 }); 4])
+    for _ in 0..9 {
+      _ = cluster.sense([:milk(Sample { grams: 1, conductivity: 5_000 }); 4])
+    }
+
+    _ = cluster.sense([:milk(Sample { grams: 2, conductivity: 5_000 }); 4])
   }
 
   expect cluster.cups[0].state == :on

@@ -67,7 +67,8 @@ test "OVERDUE lists the overdue cows, with the longest wait first" {
 
 test "STATUS shows each cup while a cow is milked" {
   var farm = Farm(1, 1)
-  expect send(edit farm, "STATUS") == "OK time=0 last_event=0 queue=0 tank=0 drain=0 state=idle"
+  expect send(edit farm, "STATUS")
+    == "OK time=0 last_event=0 queue=0 tank=0 drain=0 bucket=0 state=idle"
   while farm.stall.phase is not :milking(_) { farm.advance(1) }
   farm.advance(5)
   expect send(edit farm, "STATUS")

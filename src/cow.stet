@@ -2,11 +2,13 @@
 import arrays
 import ./admission { Permission, Standing }
 import ./cluster { Cluster }
+import ./cup { Conductivity }
 import ./forecast { Forecast }
+import ./quality { Baseline, Finding }
 import ./units { Grams, Time }
 
 // What the robot is told about one quarter of a cow when she joins the herd.
-pub data QuarterHistory { daily_yield: Grams }
+pub data QuarterHistory { daily_yield: Grams, conductivity: Conductivity }
 
 // Something that a caller decides about a cow.
 pub type Setting = permission(Permission) | blocked(Bool) | hold(Bool)
@@ -18,12 +20,14 @@ pub type Cow {
   pub readonly is_incomplete: Bool = false,
   emptied_at: Time,  // When her last complete milking began.
   forecasts: [Forecast; 4],
+  baselines: [Baseline; 4],
 }
 
 pub fn Cow.new(history: [QuarterHistory; 4], emptied_at: Time) -> Cow {
   Cow {
     emptied_at,
     forecasts: arrays.map(history, quarter => Forecast(quarter.daily_yield, emptied_at)),
+    baselines: arrays.map(history, quarter => Baseline(quarter.conductivity)),
   }
 }
 
@@ -45,6 +49,13 @@ pub fn Cow.standing(self, now: Time) -> Standing {
   }
 }
 
+// Returns what's unusual about each quarter's milk.
+pub fn Cow.findings(self, cluster: Cluster) -> [Finding?; 4] {
+  var findings: [Finding?; 4] = [none; 4]
+  for i, cup in cluster.cups { findings[i] = @baselines[i].judge(cup) }
+  findings
+}
+
 // Takes in a milking that has just ended.
 pub fn Cow.record_milking(edit self, began_at: Time, cluster: Cluster) {
   // She counts as milked only if all four quarters were emptied.
@@ -53,6 +64,7 @@ pub fn Cow.record_milking(edit self, began_at: Time, cluster: Cluster) {
 
   for i, cup in cluster.cups {
     @forecasts[i].record(began_at, cup.grams, cup.state is :done)
+    @baselines[i].learn(cup)
   }
 
   @is_incomplete = not cluster.is_complete()

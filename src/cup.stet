@@ -17,7 +17,10 @@ pub type Action = rest | attach | draw
 // What the cup's sensors report for that second. After `attach` or `draw`, `nothing` means that the
 // cup isn't on the teat.
 pub type Signal = nothing | attached | milk(Sample)
-pub data Sample { grams: Grams }
+pub data Sample { grams: Grams, conductivity: Conductivity, has_blood: Bool = false }
+
+// In microsiemens per centimeter.
+pub type Conductivity = Size
 
 // Only a cup that ends as `done` has emptied its quarter.
 pub table CupState | has_ended: Bool {
@@ -35,6 +38,8 @@ pub type Cup {
   pub readonly state: CupState = :waiting,
   pub readonly attempts: Size = 0,
   pub readonly grams: Grams = 0,
+  pub readonly peak_conductivity: Conductivity? = none,
+  pub readonly saw_blood: Bool = false,
   pub readonly seconds: Seconds = 0,      // How long it has been attaching, or on.
   pub readonly low_seconds: Seconds = 0,  // How long the flow has been low without a break.
 }
@@ -103,7 +108,12 @@ fn Cup.retry(edit self, mishap: Mishap) -> Mishap {
 }
 
 fn Cup.draw(edit self, sample: Sample) {
-  @grams += sample.grams
+  if sample.grams > 0 {
+    @grams += sample.grams
+    @peak_conductivity = max(@peak_conductivity else 0, sample.conductivity)
+    @saw_blood = @saw_blood or sample.has_blood
+  }
+
   @seconds += 1
   @low_seconds = if sample.grams < fade_flow { @low_seconds + 1 } else { 0 }
   if @low_seconds >= fade_seconds {

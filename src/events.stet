@@ -1,6 +1,7 @@
 // What the robot reports, and how each report reads on the wire.
 import ./admission { Verdict }
 import ./cup { CupState, Mishap }
+import ./quality { Finding }
 import ./routing { Destination }
 import ./units { CowId, Grams, Quarter, Seconds }
 
@@ -18,6 +19,7 @@ pub data Milking {
   duration: Seconds,
   is_complete: Bool,
   was_held: Bool,
+  findings: [Finding?; 4],
   destination: Destination,
 }
 
@@ -44,5 +46,15 @@ fn Milking.line(self) -> Text {
   for i, grams in @yields { line.add(" {Quarter.all[i].name}={grams}") }
   line
     + " duration={@duration} complete={yes_or_no(@is_complete)}"
-    + " hold={yes_or_no(@was_held)} to={@destination.name}"
+    + " hold={yes_or_no(@was_held)} unusual={findings_text(@findings)} to={@destination.name}"
+}
+
+// Returns a text such as "lf:blood,rr:conductivity", or "no".
+fn findings_text(findings: [Finding?; 4]) -> Text {
+  var parts = List<Text>()
+  for i, finding in findings {
+    if finding is some(what) { parts.push("{Quarter.all[i].name}:{what.name}") }
+  }
+
+  if parts.is_empty() { "no" } else { parts.join(",") }
 }

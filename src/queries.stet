@@ -47,7 +47,8 @@ fn overdue_lines(farm: Farm) -> List<Text> {
 fn status_line(farm: Farm) -> Text {
   stall = farm.stall
   "time={farm.now} last_event={farm.journal.last_id} queue={farm.herd.queue_size(farm.now)}"
-    + " tank={stall.totals.tank} drain={stall.totals.drain} {phase_fields(stall.phase)}"
+    + " tank={stall.totals.tank} drain={stall.totals.drain} bucket={stall.totals.bucket}"
+    + " {phase_fields(stall.phase)}"
 }
 
 fn phase_fields(phase: Phase) -> Text {

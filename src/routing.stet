@@ -2,18 +2,22 @@
 // destination as a whole.
 import ./units { Grams }
 
-pub type Destination = tank | drain
+pub type Destination = tank | drain | bucket
 
-pub fn destination(was_held: Bool) -> Destination {
-  if was_held { :drain } else { :tank }
+// Unusual milk is kept in a bucket for the farmer to look at, unless it may hold a medicine.
+pub table destination(was_held: Bool, is_unusual: Bool) -> Destination {
+  true  | _     => :drain
+  false | true  => :bucket
+  false | false => :tank
 }
 
 // All the milk that has been sent to each destination.
-pub data Totals { tank: Grams = 0, drain: Grams = 0 }
+pub data Totals { tank: Grams = 0, drain: Grams = 0, bucket: Grams = 0 }
 
 pub fn Totals.add(edit self, to: Destination, grams: Grams) {
   match to {
     :tank => @tank += grams
     :drain => @drain += grams
+    :bucket => @bucket += grams
   }
 }

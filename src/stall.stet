@@ -52,7 +52,9 @@ pub type Stall {
 
   // **Rinsing.** Milk that goes anywhere else starts a rinse, and nothing cuts a rinse short.
   claim every pub method {
-    if @totals.drain != old @totals.drain { @phase == :rinsing(rinse_seconds) }
+    if @totals.drain != old @totals.drain or @totals.bucket != old @totals.bucket {
+      @phase == :rinsing(rinse_seconds)
+    }
   }
   claim every pub method {
     if old @phase is :rinsing(left) and left > 1 { @phase is :rinsing(later) and later >= left - 1 }
@@ -100,6 +102,18 @@ pub fn Stall.greet(edit self, id: CowId, now: Time, edit events: List<Event>) {
 
 // Takes in the second that ends at `now`. The signals only matter during a milking.
 pub fn Stall.tick(edit self, signals: [Signal; 4], now: Time, edit events: List<Event>) {
+  // Milk is only sent when a milking ends, and then exactly as its report says. It goes to the tank
+  // unless she was held or the report has a finding.
+  claim if old @phase is :milking(visit) and @phase is not :milking(_) {
+    events.last() is some(:milked(milking))
+      and milking.cow == visit.cow
+      and is_delivered(milking, old @totals, @totals)
+      and (milking.destination is :tank)
+        == (not visit.was_held and milking.findings.all(finding => finding is none))
+  } else {
+    @totals == old @totals
+  }
+
   match @phase {
     :idle => {}
     :releasing(left) => @phase = if left > 1 { :releasing(left - 1) } else { :idle }
@@ -116,13 +130,20 @@ pub fn Stall.tick(edit self, signals: [Signal; 4], now: Time, edit events: List<
       }
 
       edit cow = @cows.get(visit.cow) else panic("only a cow of the herd is admitted")
+      milking = report(visit, cow, now)
       cow.record_milking(visit.began_at, visit.cluster)
-      milking = report(visit, now)
       @totals.add(milking.destination, visit.cluster.grams())
       @phase = if milking.destination is :tank { :idle } else { :rinsing(rinse_seconds) }
       events.push(:milked(milking))
     }
   }
+}
+
+spec fn is_delivered(milking: Milking, before: Totals, after: Totals) -> Bool {
+  (to, grams) = (milking.destination, milking.yields.sum())
+  after.tank == before.tank + (if to is :tank { grams } else { 0 })
+    and after.drain == before.drain + (if to is :drain { grams } else { 0 })
+    and after.bucket == before.bucket + (if to is :bucket { grams } else { 0 })
 }
 
 // Returns the cluster one second later, and reports what happened to its cups.
@@ -139,13 +160,15 @@ fn sense(visit: Visit, signals: [Signal; 4], edit events: List<Event>) -> Cluste
   cluster
 }
 
-fn report(visit: Visit, now: Time) -> Milking {
+fn report(visit: Visit, cow: Cow, now: Time) -> Milking {
+  findings = cow.findings(visit.cluster)
   Milking {
     cow: visit.cow,
     yields: arrays.map(visit.cluster.cups, cup => cup.grams),
     duration: now - visit.began_at,
     is_complete: visit.cluster.is_complete(),
     was_held: visit.was_held,
-    destination: routing.destination(visit.was_held),
+    findings,
+    destination: routing.destination(visit.was_held, findings.any(finding => finding is not none)),
   }
 }

@@ -6,10 +6,16 @@ const daisy: CowId = CowId(1)
 const clover: CowId = CowId(2)
 
 // A stall with two cows who are due, each of whose teats gives 1,000 grams in a milking.
-type Rig { stall: Stall, now: Time = 8 * hour, events: List<Event> = [], stuck_teat: Int? = none }
+type Rig {
+  stall: Stall,
+  now: Time = 8 * hour,
+  events: List<Event> = [],
+  stuck_teat: Int? = none,
+  conductivities: [Int; 4] = [5_000; 4],
+}
 
 fn Rig.new() -> Rig {
-  cow = Cow([QuarterHistory { daily_yield: 9_000 }; 4], 0)
+  cow = Cow([QuarterHistory { daily_yield: 9_000, conductivity: 5_000 }; 4], 0)
   Rig { stall: Stall(Map.of_pairs([(daisy, cow), (clover, cow)])) }
 }
 
@@ -18,7 +24,11 @@ fn Rig.signals(self) -> [Signal; 4] {
   :milking(visit) = @stall.phase else return signals
   for i, cup in visit.cluster.cups {
     if @stuck_teat == i { continue }
-    sample = Sample { grams: if cup.grams < 1_000 { 10 } else { 0 } }
+    sample = Sample {
+      grams: if cup.grams < 1_000 { 10 } else { 0 },
+      conductivity: @conductivities[i],
+    }
+
     signals[i] = if cup.state is :on { :milk(sample) } else { :attached }
   }
 
@@ -54,7 +64,7 @@ test "a cow who is due is milked, and is released if she comes straight back" {
     "event=cup cow=1 teat=lr result=done yield=1000",
     "event=cup cow=1 teat=rr result=done yield=1000",
     "event=milked cow=1 yield=4000 lf=1000 rf=1000 lr=1000 rr=1000 duration=150 complete=yes"
-      + " hold=no to=tank",
+      + " hold=no unusual=no to=tank",
   ]
   expect rig.visit(daisy) == ["event=released cow=1 verdict=too_soon"]
   expect rig.visit(clover)[0].starts_with("event=admitted cow=2 ")
@@ -108,4 +118,22 @@ test "a hold on another cow, or one that was lifted before the visit, diverts no
   rig.stall.apply(clover, :hold(true))
   expect not rig.finish().has("event=rinsed")
   expect rig.stall.totals == Totals { tank: 4_000 }
+}
+
+test "unusual milk from any quarter sends all of it to the bucket, and the line is rinsed" {
+  var rig = Rig()
+  teat = each(0..4)
+  rig.conductivities[teat] = 5_750
+  lines = rig.visit(daisy).last_items(2)
+  expect lines[0].ends_with(" unusual={Quarter.all[teat].name}:conductivity to=bucket")
+  expect lines[1] == "event=rinsed"
+  expect rig.stall.totals == Totals { bucket: 4_000 }
+}
+
+test "a held cow's unusual milk is reported, and goes down the drain" {
+  var rig = Rig { ..Rig(), conductivities: [7_000, 5_000, 5_000, 7_000] }
+  rig.stall.apply(daisy, :hold(true))
+  expect rig.visit(daisy)
+    .last_items(2)[0]
+    .ends_with(" hold=yes unusual=lf:conductivity,rr:conductivity to=drain")
 }
