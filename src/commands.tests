@@ -13,6 +13,7 @@ test "a rejected request is told why, and changes nothing" {
     ("COW 99999999999999999999", "bad"),
     ("PERMIT 1 -1 0 10", "bad"),
     ("PERMIT 1 11 0 10", "bad"),
+    ("FEED 1 100001", "bad"),
     ("ADVANCE 86401", "bad"),
     ("COW 0", "missing"),
     ("BLOCK 4", "missing"),
@@ -107,4 +108,12 @@ test "HOLD keeps a cow's milk out of the tank until UNHOLD" {
 
   send_all(edit farm, ["UNHOLD 1", "ADVANCE 86400"])
   expect number(send(edit farm, "STATUS"), "tank") > 10_000
+}
+
+test "FEED sets the allowance that a cow's visits share" {
+  var farm = Farm(1, 1)
+  send_all(edit farm, ["FEED 1 2500", "PERMIT 1 0 0 0", "ADVANCE 86399"])
+  expect send(edit farm, "COW 1").contains(" allowance=2500 fed_today=2500 ")
+  admissions = events_after(edit farm, 0).filter(line => field(line, "event") == "admitted")
+  expect admissions.size > 2 and admissions.sum(line => number(line, "feed")) == 2_500
 }

@@ -3,6 +3,7 @@ import arrays
 import ./admission { Permission, Standing }
 import ./cluster { Cluster }
 import ./cup { Conductivity }
+import ./feed { Allowance, Ration }
 import ./forecast { Forecast }
 import ./quality { Baseline, Finding }
 import ./units { Grams, Time }
@@ -11,7 +12,7 @@ import ./units { Grams, Time }
 pub data QuarterHistory { daily_yield: Grams, conductivity: Conductivity }
 
 // Something that a caller decides about a cow.
-pub type Setting = permission(Permission) | blocked(Bool) | hold(Bool)
+pub type Setting = permission(Permission) | blocked(Bool) | hold(Bool) | allowance(Allowance)
 
 pub type Cow {
   permission: Permission = Permission {},
@@ -19,6 +20,7 @@ pub type Cow {
   pub readonly is_on_hold: Bool = false,
   pub readonly is_incomplete: Bool = false,
   emptied_at: Time,  // When her last complete milking began.
+  pub readonly ration: Ration = Ration(),
   forecasts: [Forecast; 4],
   baselines: [Baseline; 4],
 }
@@ -36,6 +38,7 @@ pub fn Cow.apply(edit self, setting: Setting) {
     :permission(permission) => @permission = permission
     :blocked(is_blocked) => @is_blocked = is_blocked
     :hold(is_on_hold) => @is_on_hold = is_on_hold
+    :allowance(allowance) => @ration.set_allowance(allowance)
   }
 }
 
@@ -48,6 +51,9 @@ pub fn Cow.standing(self, now: Time) -> Standing {
     expected_yield: @forecasts.sum(forecast => forecast.expected(now)),
   }
 }
+
+// Returns her portion for this visit.
+pub fn Cow.feed(edit self, now: Time) -> Grams { @ration.serve(now) }
 
 // Returns what's unusual about each quarter's milk.
 pub fn Cow.findings(self, cluster: Cluster) -> [Finding?; 4] {

@@ -6,7 +6,7 @@ import ./routing { Destination }
 import ./units { CowId, Grams, Quarter, Seconds }
 
 pub type Event =
-  | admitted(cow: CowId, verdict: Verdict, expected_yield: Grams)
+  | admitted(cow: CowId, verdict: Verdict, expected_yield: Grams, feed: Grams)
   | released(cow: CowId, verdict: Verdict)
   | mishap(cow: CowId, quarter: Quarter, mishap: Mishap, attempt: Size)
   | cup_ended(cow: CowId, quarter: Quarter, state: CupState, grams: Grams)
@@ -29,8 +29,8 @@ pub fn yes_or_no(is_true: Bool) -> Str {
 
 pub fn Event.line(self) -> Text {
   match self {
-    :admitted(cow, verdict, expected_yield) =>
-      "event=admitted cow={cow} verdict={verdict.name} expected={expected_yield}"
+    :admitted(cow, verdict, expected_yield, feed) =>
+      "event=admitted cow={cow} verdict={verdict.name} expected={expected_yield} feed={feed}"
     :released(cow, verdict) => "event=released cow={cow} verdict={verdict.name}"
     :mishap(cow, quarter, mishap, attempt) =>
       "event={mishap.name} cow={cow} teat={quarter.name} attempt={attempt}"

@@ -1,6 +1,7 @@
 // Parses a line into a request. README.md lists the commands.
 import ./admission { Permission }
 import ./cow { Setting }
+import ./feed { Allowance }
 import ./units { CowId, day, Grams }
 
 // Why a request was rejected. The client gets "ERR" and the case's name.
@@ -31,6 +32,7 @@ pub fn parse(line: [u8]) -> Request {
     ["UNBLOCK", cow] => set(cow, :blocked(false))
     ["HOLD", cow] => set(cow, :hold(true))
     ["UNHOLD", cow] => set(cow, :hold(false))
+    ["FEED", cow, grams] => set(cow, :allowance(parse_allowance(grams)))
     ["ADVANCE", seconds] => :command(:advance(parse_step(seconds)))
     [word, ..] if is_command(word) => fail Rejection.args
     else => fail Rejection.unknown
@@ -39,7 +41,7 @@ pub fn parse(line: [u8]) -> Request {
 
 fn is_command(word: Str) -> Bool {
   word is "COW" | "HERD" | "OVERDUE" | "STATUS" | "EVENTS" | "PERMIT" | "BLOCK" | "UNBLOCK" | "HOLD"
-    | "UNHOLD" | "ADVANCE"
+    | "UNHOLD" | "FEED" | "ADVANCE"
 }
 
 fn set(cow: Str, setting: Setting) -> Request { :command(:set(parse_cow(cow), setting)) }
@@ -49,6 +51,10 @@ fn parse_number(word: Str) -> Int { word.parse_digits(10) else fail Rejection.ba
 fn parse_cow(word: Str) -> CowId { CowId(parse_number(word)) }
 
 fn parse_grams(word: Str) -> Grams { Grams.of(parse_number(word)) else fail Rejection.bad }
+
+fn parse_allowance(word: Str) -> Allowance {
+  Allowance.of(parse_number(word)) else fail Rejection.bad
+}
 
 fn parse_step(word: Str) -> Step { Step.of(parse_number(word)) else fail Rejection.bad }
 

@@ -30,7 +30,8 @@ fn cow_line(id: CowId, cow: Cow, now: Time) -> Text {
   permission = standing.permission
   "cow={id} verdict={standing.verdict().name} elapsed={standing.elapsed}"
     + " expected={standing.expected_yield} incomplete={yes_or_no(standing.is_incomplete)}"
-    + " hold={yes_or_no(cow.is_on_hold)}"
+    + " hold={yes_or_no(cow.is_on_hold)} allowance={cow.ration.allowance}"
+    + " fed_today={cow.ration.eaten_today(now)}"
     + " min_interval={permission.min_interval} min_yield={permission.min_yield}"
     + " overdue_after={permission.overdue_after}"
 }

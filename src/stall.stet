@@ -79,7 +79,7 @@ pub fn Stall.apply(edit self, id: CowId, setting: Setting) {
   }
 }
 
-// Admits or releases the cow at the gate.
+// Admits and feeds the cow at the gate, or releases her.
 pub fn Stall.greet(edit self, id: CowId, now: Time, edit events: List<Event>) {
   require @phase is :idle
 
@@ -96,7 +96,8 @@ pub fn Stall.greet(edit self, id: CowId, now: Time, edit events: List<Event>) {
     return
   }
 
-  events.push(:admitted(id, verdict, standing.expected_yield))
+  portion = cow.feed(now)
+  events.push(:admitted(id, verdict, standing.expected_yield, portion))
   @phase = :milking(Visit { cow: id, began_at: now, cluster: Cluster(), was_held: cow.is_on_hold })
 }
 

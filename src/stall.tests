@@ -58,7 +58,7 @@ fn Rig.visit(edit self, cow: CowId) -> List<Text> {
 test "a cow who is due is milked, and is released if she comes straight back" {
   var rig = Rig()
   expect rig.visit(daisy) == [
-    "event=admitted cow=1 verdict=due expected=12000",
+    "event=admitted cow=1 verdict=due expected=12000 feed=4000",
     "event=cup cow=1 teat=lf result=done yield=1000",
     "event=cup cow=1 teat=rf result=done yield=1000",
     "event=cup cow=1 teat=lr result=done yield=1000",

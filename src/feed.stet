@@ -1,0 +1,59 @@
+// Portions one cow's daily feed allowance over her visits.
+import ./units { day, Grams, hour, Time }
+
+pub type Allowance = Int where 0 <= it <= 100_000
+
+// A larger meal would upset her rumen.
+const max_portion = 4_000
+
+// The allowance is released evenly through the day, but this far ahead of the clock, so that her
+// last visit of the day can finish it.
+const head_start = 8 * hour
+
+data Meal { date: Int, grams: Grams }
+
+pub type Ration {
+  pub readonly allowance: Allowance = 6_000,
+  date: Int = 0,  // The day of her last meal, counted from 0.
+  eaten: Grams = 0,
+  meals: ProofOnly<List<Meal>> = proof_only([]),  // Every meal that she has ever had.
+}
+  claim every meal in @meals { meal.date <= @date }
+  claim @eaten == total_on(@meals, @date)
+  claim every method except [serve] { @meals == old @meals }
+
+spec fn total_on(meals: [Meal], date: Int) -> Int {
+  meals.sum(meal => if meal.date == date { meal.grams } else { 0 })
+}
+
+pub fn Ration.new() -> Ration { Ration {} }
+
+// What she has already eaten today counts against the new allowance.
+pub fn Ration.set_allowance(edit self, allowance: Allowance) { @allowance = allowance }
+
+pub fn Ration.eaten_today(self, now: Time) -> Grams {
+  if now / day == @date { @eaten } else { 0 }
+}
+
+// Returns her portion for this visit.
+pub fn Ration.serve(edit self, now: Time) -> Grams {
+  require now >= 0 and now / day >= @date
+
+  claim @meals == old @meals + [Meal { date: now / day, grams: result }]
+
+  // No meal takes her day's total past her allowance.
+  claim result == 0 or total_on(@meals, now / day) <= @allowance
+
+  // Nor is she kept short: from 16:00 she gets all that's left, or else a full portion.
+  claim if now % day >= 16 * hour {
+    result == max_portion or total_on(@meals, now / day) >= @allowance
+  }
+
+  eaten = @eaten_today(now)
+  released = @allowance * min(now % day + head_start, day) / day
+  portion = (released - eaten).clamp(0, max_portion)  // A lowered allowance may be overspent.
+  @date = now / day
+  @eaten = eaten + portion
+  @meals = proof_only(@meals + [Meal { date: @date, grams: portion }])
+  portion
+}
