@@ -3,7 +3,7 @@ import arrays
 import random { Rng }
 import ./cow { QuarterHistory }
 import ./cup { Action, Conductivity, Sample, Signal }
-import ./units { day, Grams, hour, minute, Seconds, Time }
+import ./units { day, Grams, hour, minute, Quarter, Seconds, Time }
 
 // Each quarter's share of the udder's milk, in percent. The rear quarters give more.
 const shares = [21, 21, 29, 29]
@@ -13,10 +13,25 @@ const fade_divisor = 25
 
 const shortest_gap = 30 * minute  // Between two visits that she chooses to make.
 
+// The chance that a healthy quarter has developed a trouble by its next milking.
+const trouble_chance = 0.002
+
+// What can be wrong with a quarter, and what that does to its yield and its milk's conductivity.
+pub table Health | yield_percent: Size | conductivity_percent: Size {
+  healthy        | 100                 | 100
+  mastitis       | 65                  | 135
+  bleeding       | 100                 | 100
+  awkward        | 100                 | 100  // No cup can be attached.
+}
+
+const troubles: [Health; 3] = [:mastitis, :bleeding, :awkward]
+
 type Gland {
   daily_yield: Grams,
   peak_flow: Grams,  // In one second.
   conductivity: Conductivity,
+  health: Health = :healthy,
+  recovers_at: Time? = none,
   milk: Grams = 0,
   seconds_drawn: Seconds = 0,
 }
@@ -64,11 +79,22 @@ pub fn Animal.plan_next_visit(edit self, now: Time, edit rng: Rng) {
   @arrives_at = now + shortest_gap + rng.between(0, spread) + rng.between(0, spread)
 }
 
+// She joins the queue now, or keeps her place if she's in it already.
+pub fn Animal.fetch(edit self, now: Time) { @arrives_at = min(@arrives_at, now) }
+
+// A trouble that's set here lasts until it's changed again.
+pub fn Animal.set_health(edit self, quarter: Quarter, health: Health) {
+  edit gland = @glands[Int(quarter)]
+  gland.health = health
+  gland.recovers_at = none
+}
+
 // Adds the milk that she has made since her last milking began. A gland holds a day's milk at most.
 pub fn Animal.begin_milking(edit self, now: Time, edit rng: Rng) {
   (elapsed, percent) = (now - @filled_at, rng.between(92, 108))
   for edit gland in @glands {
-    made = gland.daily_yield * elapsed / day * percent / 100
+    gland.update_health(now, edit rng)
+    made = gland.daily_yield * elapsed / day * percent * gland.health.yield_percent / 10_000
     gland.milk = min(gland.milk + made, gland.daily_yield)
     gland.seconds_drawn = 0
   }
@@ -82,6 +108,7 @@ pub fn Animal.respond(edit self, actions: [Action; 4], edit rng: Rng) -> [Signal
   for i, action in actions {
     signals[i] = match action {
       :rest => :nothing
+      :attach if @glands[i].health is :awkward => :nothing
       :attach => if rng.chance(@miss_chance) { :nothing } else { :attached }
       :draw => if rng.chance(@kick_chance) { :nothing } else { :milk(@glands[i].draw(edit rng)) }
     }
@@ -90,11 +117,22 @@ pub fn Animal.respond(edit self, actions: [Action; 4], edit rng: Rng) -> [Signal
   signals
 }
 
+fn Gland.update_health(edit self, now: Time, edit rng: Rng) {
+  if @recovers_at is some(time) and time <= now {
+    @health = :healthy
+    @recovers_at = none
+  } else if @health is :healthy and rng.chance(trouble_chance) {
+    @health = troubles[rng.below(troubles.size)]
+    @recovers_at = now + rng.between(day / 2, 3 * day)
+  }
+}
+
 // The flow rises as she lets her milk down, levels off, and fades.
 fn Gland.draw(edit self, edit rng: Rng) -> Sample {
   @seconds_drawn += 1
   let_down = 3 + @seconds_drawn / 2
   grams = min(min(let_down, @peak_flow), @milk.ceil_div(fade_divisor))
   @milk -= grams
-  Sample { grams, conductivity: @conductivity * rng.between(97, 103) / 100 }
+  conductivity = @conductivity * @health.conductivity_percent * rng.between(97, 103) / 10_000
+  Sample { grams, conductivity, has_blood: @health is :bleeding }
 }

@@ -36,3 +36,15 @@ test "milk that the robot misses stays in her udder, up to a day's worth" (seed:
   animal.begin_milking(99 * day, edit rng)
   expect animal.glands.all(gland => gland.milk == gland.daily_yield)
 }
+
+test "troubles come and go by themselves" {
+  var rng = random.new(1), seen = List<Health>()
+  var animal = Animal.new(edit rng)
+  for milking in 1..9_000 {
+    animal.begin_milking(milking * 8 * hour, edit rng)
+    seen.push(animal.glands[0].health)
+  }
+
+  expect Health.all.all(health => seen.has(health))
+  expect seen.count(health => health is :healthy) > 8_700
+}

@@ -14,9 +14,13 @@ test "a rejected request is told why, and changes nothing" {
     ("PERMIT 1 -1 0 10", "bad"),
     ("PERMIT 1 11 0 10", "bad"),
     ("FEED 1 100001", "bad"),
+    ("HEALTH 1 fifth healthy", "bad"),
+    ("HEALTH 1 lf sad", "bad"),
+    ("HEALTH 4 lf healthy", "missing"),
     ("ADVANCE 86401", "bad"),
     ("COW 0", "missing"),
     ("BLOCK 4", "missing"),
+    ("FETCH 4", "missing"),
     ("EVENTS 1", "missing"),
   ] {
     expect send(edit farm, line) == "ERR {rejection}"
@@ -114,6 +118,73 @@ test "FEED sets the allowance that a cow's visits share" {
   var farm = Farm(1, 1)
   send_all(edit farm, ["FEED 1 2500", "PERMIT 1 0 0 0", "ADVANCE 86399"])
   expect send(edit farm, "COW 1").contains(" allowance=2500 fed_today=2500 ")
-  admissions = events_after(edit farm, 0).filter(line => field(line, "event") == "admitted")
+  admissions = events_named(edit farm, "admitted")
   expect admissions.size > 2 and admissions.sum(line => number(line, "feed")) == 2_500
+}
+
+// Runs the farm until the next milking has ended, and returns its report.
+fn next_milking(edit farm: Farm) -> Text {
+  seen = farm.journal.last_id
+  while farm.stall.phase is not :milking(_) { farm.advance(1) }
+  while farm.stall.phase is :milking(_) { farm.advance(1) }
+  events_after(edit farm, seen).last_where(line => field(line, "event") == "milked")
+    else panic("the milking wasn't reported")
+}
+
+test "a quarter's trouble diverts every milking that has any of its milk, until it's cured" {
+  (health, finding) = each(("mastitis", "conductivity"), ("bleeding", "blood"))
+  var farm = Farm(1, 1)
+  send_all(edit farm, ["HEALTH 1 lr {health}"])
+  for _ in 0..12 {
+    report = next_milking(edit farm)
+    expect report.ends_with(" unusual=lr:{finding} to=bucket") == (number(report, "lr") > 0)
+  }
+
+  expect farm.stall.totals.bucket > 50_000
+  send_all(edit farm, ["HEALTH 1 lr healthy"])
+  cured = next_milking(edit farm)
+  expect number(cured, "lr") > 0 and cured.ends_with(" hold=no unusual=no to=tank")
+}
+
+test "an awkward teat is never milked" {
+  var farm = Farm(1, 1)
+  send_all(edit farm, ["HEALTH 1 rf awkward"])
+  for _ in 0..12 {
+    report = next_milking(edit farm)
+    expect number(report, "rf") == 0 and field(report, "complete") == "no"
+  }
+}
+
+fn events_named(edit farm: Farm, name: Str) -> List<Text> {
+  events_after(edit farm, 0).filter(line => field(line, "event") == name)
+}
+
+test "a cow is reported once each time she becomes overdue" {
+  var farm = Farm(1, 1)
+  send_all(edit farm, ["HEALTH 1 lf awkward", "ADVANCE 86400", "ADVANCE 86400"])
+  alerts = events_named(edit farm, "overdue")
+  expect alerts.size == 1 and 43_200 <= number(alerts[0], "elapsed") < 43_260
+  expect send(edit farm, "OVERDUE").starts_with("OK 1\ncow=1 ")
+
+  send_all(edit farm, ["HEALTH 1 lf healthy", "FETCH 1", "ADVANCE 7200"])
+  expect send(edit farm, "OVERDUE") == "OK 0"
+  send_all(edit farm, ["HEALTH 1 lf awkward", "ADVANCE 86400"])
+  expect events_named(edit farm, "overdue").size == 2
+}
+
+test "fetched cows come to the gate in the order that they were fetched" {
+  var farm = Farm(3, 1)
+  send_all(edit farm, ["BLOCK 1", "BLOCK 2", "BLOCK 3", "FETCH 2", "ADVANCE 1"])
+  send_all(edit farm, ["FETCH 3", "ADVANCE 1", "FETCH 1", "ADVANCE 1", "FETCH 3"])
+  expect send(edit farm, "STATUS").contains(" queue=2 ")
+  send_all(edit farm, ["ADVANCE 60"])
+  expect events_named(edit farm, "released").map(line => number(line, "cow")) == [2, 3, 1]
+}
+
+test "a cow who is fetched all day long gets no more than her allowance" {
+  var farm = Farm(1, 1)
+  send_all(edit farm, ["PERMIT 1 0 0 0"])
+  for _ in 0..1_439 { send_all(edit farm, ["FETCH 1", "ADVANCE 60"]) }
+  admissions = events_named(edit farm, "admitted")
+  expect admissions.size > 300 and admissions.sum(line => number(line, "feed")) == 6_000
 }

@@ -12,6 +12,7 @@ pub type Event =
   | cup_ended(cow: CowId, quarter: Quarter, state: CupState, grams: Grams)
   | milked(Milking)
   | rinsed
+  | overdue(cow: CowId, elapsed: Seconds)
 
 pub data Milking {
   cow: CowId,
@@ -38,6 +39,7 @@ pub fn Event.line(self) -> Text {
       "event=cup cow={cow} teat={quarter.name} result={state.name} yield={grams}"
     :milked(milking) => milking.line()
     :rinsed => "event=rinsed"
+    :overdue(cow, elapsed) => "event=overdue cow={cow} elapsed={elapsed}"
   }
 }
 

@@ -6,8 +6,9 @@ import ./cup { Signal }
 import ./events { Event }
 import ./herd { Herd, HerdSize }
 import ./journal { Journal }
+import ./overdue { Watch }
 import ./stall { Stall }
-import ./units { Seconds, Time }
+import ./units { minute, Seconds, Time }
 
 const events_kept = 100_000
 
@@ -18,6 +19,7 @@ pub type Farm {
   pub herd: Herd,
   pub stall: Stall,
   pub readonly journal: Journal = Journal(events_kept),
+  watch: Watch = Watch(),
 }
 
 pub fn Farm.new(size: HerdSize, seed: Int) -> Farm {
@@ -35,6 +37,7 @@ pub fn Farm.advance(edit self, seconds: Seconds) {
     @now += 1
     var events = List<Event>()
     if @stall.phase is :idle { @open_gate(edit events) } else { @run_stall(edit events) }
+    if @now % minute == 0 { @watch.check(@stall.cows, @now, edit events) }
     for event in events { @journal.add(@now, event) }
   }
 }

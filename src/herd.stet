@@ -1,8 +1,8 @@
 // The made-up animals, and the order in which they come to the stall.
 import random { Rng }
-import ./animal { Animal }
+import ./animal { Animal, Health }
 import ./cup { Action, Signal }
-import ./units { CowId, Time }
+import ./units { CowId, Quarter, Time }
 
 pub type HerdSize = Int where 1 <= it <= 1_000
 
@@ -33,6 +33,16 @@ pub fn Herd.next_at_gate(edit self, now: Time) -> CowId? {
   edit animal = @animals.get(id) else panic("she was just found")
   animal.plan_next_visit(now, edit @rng)
   id
+}
+
+pub fn Herd.fetch(edit self, id: CowId, now: Time) {
+  edit animal = @animals.get(id) else panic("the cow isn't in the herd")
+  animal.fetch(now)
+}
+
+pub fn Herd.set_health(edit self, id: CowId, quarter: Quarter, health: Health) {
+  edit animal = @animals.get(id) else panic("the cow isn't in the herd")
+  animal.set_health(quarter, health)
 }
 
 pub fn Herd.begin_milking(edit self, id: CowId, now: Time) {

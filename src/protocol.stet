@@ -1,8 +1,9 @@
 // Parses a line into a request. README.md lists the commands.
 import ./admission { Permission }
+import ./animal { Health }
 import ./cow { Setting }
 import ./feed { Allowance }
-import ./units { CowId, day, Grams }
+import ./units { CowId, day, Grams, Quarter }
 
 // Why a request was rejected. The client gets "ERR" and the case's name.
 pub type Rejection =
@@ -16,7 +17,12 @@ pub type Step = Int where 0 <= it <= day
 
 pub type Request = query(Query) | command(Command)
 pub type Query = cow(CowId) | herd | overdue | status | events(after: Int)
-pub type Command = set(CowId, Setting) | advance(Step)
+
+pub type Command =
+  | set(CowId, Setting)
+  | advance(Step)
+  | fetch(CowId)
+  | set_health(CowId, Quarter, Health)
 
 pub fn parse(line: [u8]) -> Request {
   text = line.utf8() else fail Rejection.unknown
@@ -34,6 +40,9 @@ pub fn parse(line: [u8]) -> Request {
     ["UNHOLD", cow] => set(cow, :hold(false))
     ["FEED", cow, grams] => set(cow, :allowance(parse_allowance(grams)))
     ["ADVANCE", seconds] => :command(:advance(parse_step(seconds)))
+    ["FETCH", cow] => :command(:fetch(parse_cow(cow)))
+    ["HEALTH", cow, teat, health] =>
+      :command(:set_health(parse_cow(cow), parse_quarter(teat), parse_health(health)))
     [word, ..] if is_command(word) => fail Rejection.args
     else => fail Rejection.unknown
   }
@@ -41,7 +50,7 @@ pub fn parse(line: [u8]) -> Request {
 
 fn is_command(word: Str) -> Bool {
   word is "COW" | "HERD" | "OVERDUE" | "STATUS" | "EVENTS" | "PERMIT" | "BLOCK" | "UNBLOCK" | "HOLD"
-    | "UNHOLD" | "FEED" | "ADVANCE"
+    | "UNHOLD" | "FEED" | "ADVANCE" | "FETCH" | "HEALTH"
 }
 
 fn set(cow: Str, setting: Setting) -> Request { :command(:set(parse_cow(cow), setting)) }
@@ -55,6 +64,10 @@ fn parse_grams(word: Str) -> Grams { Grams.of(parse_number(word)) else fail Reje
 fn parse_allowance(word: Str) -> Allowance {
   Allowance.of(parse_number(word)) else fail Rejection.bad
 }
+
+fn parse_quarter(word: Str) -> Quarter { Quarter.from_name(word) else fail Rejection.bad }
+
+fn parse_health(word: Str) -> Health { Health.from_name(word) else fail Rejection.bad }
 
 fn parse_step(word: Str) -> Step { Step.of(parse_number(word)) else fail Rejection.bad }
 
