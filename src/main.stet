@@ -5,17 +5,19 @@ import tasks
 import server/listener
 import ./farm { Farm, Shared }
 import ./herd { HerdSize }
+import ./pace { Speed }
 import ./talk
 
 data Options is cli.Cli {
   listen: net.Address,  // where clients connect
   cows: HerdSize = 50,  // how many cows are in the herd
   seed: Int = 1,        // the same seed makes the same herd, which does the same things
+  speed: Speed = 1,     // seconds on the farm for each real second, or 0 to stand still
 }
 
 // The exit code is 2 for a bad option, and 1 for any other failure.
 fn main() {
-  Options { listen: address, cows, seed } = cli.read<Options>("stall")
+  Options { listen: address, cows, seed, speed } = cli.read<Options>("stall")
   with Shared = farm.share(Farm(cows, seed)) {
     has_listened = listener.serve(
       address.host,
@@ -24,6 +26,7 @@ fn main() {
       port => Console.line("listening on {address.line_with_port(port)}"),
       connection => talk.handle_connection(edit connection),
       talk.send_goodbye,
+      background: () => pace.keep(speed),
     )
     if not has_listened { tasks.quit(1) }
   }

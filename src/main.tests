@@ -1,11 +1,19 @@
 // These tests run the real main on a simulated network and clock.
-import server/scenarios { checkpoint, send_sigterm, write_bytes }
+import tasks
+import server/scenarios { checkpoint, close, send_sigterm, wait, write_bytes }
+import ./helpers { field, number }
 
 with scenarios
 
-fn with_server(scenario: fn()) {
-  scenarios.run(main, settings: ["--listen", "127.0.0.1:8090", "--cows", "3"], scenario)
+fn with_server_at(speed: Str, scenario: fn()) {
+  scenarios.run(
+    main,
+    settings: ["--listen", "127.0.0.1:8090", "--cows", "3", "--speed", speed],
+    scenario,
+  )
 }
+
+fn with_server(scenario: fn()) { with_server_at("0", scenario) }
 
 // Sends a request on the named connection, which stays open, and returns the reply.
 fn send(connection: Str, request: Str) -> Text {
@@ -43,5 +51,51 @@ test "a shutdown doesn't wait for an idle client" {
     send_sigterm()
     expect since.exit_codes() == [0]
     expect checkpoint().at - since.at < 1000
+  })
+}
+
+test "the clock runs at the chosen speed, and ADVANCE adds to that" {
+  speed = each(0, 1, 600)
+  with_server_at("{speed}", () => {
+    before = number(send("client", "ADVANCE 5000"), "time")
+    wait(20s)
+    passed = number(send("client", "STATUS"), "time") - before
+    expect before >= 5_000 and 20 * speed <= passed <= 21 * speed
+  })
+}
+
+test "a command that's cut off by a dropped connection isn't run" {
+  with_server(() => {
+    _ = write_bytes("dropped", "HOLD 1", 1s)
+    close("dropped")
+    expect field(send("client", "COW 1"), "hold") == "no"
+  })
+}
+
+test "clients that advance the clock at once each move it by their own step" {
+  with_server(() => {
+    replies = simulate(only: [], () => tasks.map_index(3, i => send("client-{i}", "ADVANCE 10")))
+    expect replies.sorted() == ["OK time=10", "OK time=20", "OK time=30"]
+  })
+}
+
+test "once a hold is confirmed, the tank gets none of her milk, whatever other clients are doing" {
+  with_server(() => {
+    for request in ["BLOCK 2", "BLOCK 3", "PERMIT 1 0 0 0", "FETCH 1", "ADVANCE 60"] {
+      expect send("setup", request).starts_with("OK")
+    }
+
+    (at_hold, _, _) = simulate(
+      only: [],
+      () => tasks.all(
+        () => send("vet", "HOLD 1\nSTATUS"),
+        () => send("clock", "ADVANCE 1800"),
+        () => send("farmer", "FETCH 1\nPERMIT 1 0 0 1\nFEED 1 100"),
+      ),
+    )
+
+    for request in ["FETCH 1", "ADVANCE 1800"] { expect send("setup", request).starts_with("OK") }
+    status = send("setup", "STATUS")
+    expect number(status, "tank") == number(at_hold, "tank") and number(status, "drain") > 0
   })
 }
