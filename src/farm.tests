@@ -1,0 +1,195 @@
+// An auditor who sees only what a client sees, and holds the whole farm to the rules in NOTES.md.
+// It uses none of the robot's code.
+import random { Rng }
+import ./helpers { events_after, field, number, send, send_all }
+
+// What the requests and the events imply about one cow.
+type Record {
+  emptied_at: Int,
+  min_interval: Int = 21_600,
+  min_yield: Int = 8_000,
+  overdue_after: Int = 43_200,
+  allowance: Int = 6_000,
+  fed_by_date: Map<Int, Int> = Map(),
+  is_blocked: Bool = false,
+  is_held: Bool = false,
+  is_incomplete: Bool = false,
+  is_sick: Bool = false,  // In her left front quarter.
+}
+
+type OpenVisit {
+  cow: Int,
+  began_at: Int,
+  was_held: Bool,
+  was_always_sick: Bool,
+  cups: List<Text> = [],
+}
+
+type Auditor {
+  records: Map<Int, Record> = Map(),
+  visit: OpenVisit? = none,
+  dirty_since: Int? = none,
+  delivered: Map<Text, Int> = Map(),
+  seen: Int = 0,
+}
+
+fn Auditor.new(edit farm: Farm) -> Auditor {
+  var auditor = Auditor {}
+  for line in send(edit farm, "HERD").lines()[1..] {
+    auditor.records[number(line, "cow")] = Record { emptied_at: -number(line, "elapsed") }
+  }
+
+  auditor
+}
+
+fn Auditor.catch_up(edit self, edit farm: Farm) {
+  for line in events_after(edit farm, @seen) {
+    @seen += 1
+    expect number(line, "id") == @seen
+    match field(line, "event")[..] {
+      "admitted" => @check_admission(line)
+      "released" => @check_release(line)
+      "cup" => @note_cup(line)
+      "milked" => @check_milking(line)
+      "rinsed" => expect @dirty_since.take() == number(line, "time") - 180
+      else => {}
+    }
+  }
+
+  status = send(edit farm, "STATUS")
+  for place in ["tank", "drain", "bucket"] {
+    expect number(status, place) == (@delivered.get(place) else 0)
+  }
+}
+
+fn Auditor.check_admission(edit self, line: Str) {
+  expect @visit is none and @dirty_since is none
+  (cow, time, feed) = (number(line, "cow"), number(line, "time"), number(line, "feed"))
+  edit record = @records.get(cow) else panic("no such cow")
+  elapsed = time - record.emptied_at
+  is_due = elapsed >= record.min_interval and number(line, "expected") >= record.min_yield
+  expect not record.is_blocked
+  expect is_due or record.is_incomplete or elapsed >= record.overdue_after
+
+  edit fed = record.fed_by_date.get_or_insert(time / 86_400, 0)
+  fed += feed
+  expect feed == 0 or fed <= record.allowance
+  @visit = OpenVisit {
+    cow,
+    began_at: time,
+    was_held: record.is_held,
+    was_always_sick: record.is_sick,
+  }
+}
+
+fn Auditor.check_release(self, line: Str) {
+  expect @visit is none and @dirty_since is none
+  record = @records.get(number(line, "cow")) else panic("no such cow")
+  elapsed = number(line, "time") - record.emptied_at
+  verdict = field(line, "verdict")
+  expect (verdict == "blocked") == record.is_blocked
+  if record.is_blocked { return }
+  expect not record.is_incomplete and elapsed < record.overdue_after
+  expect verdict == if elapsed < record.min_interval { "too_soon" } else { "low_yield" }
+  expect verdict != "low_yield" or record.min_yield > 0
+}
+
+fn Auditor.note_cup(edit self, line: Str) {
+  edit visit = @visit else panic("a cup ended with no cow in the stall")
+  expect number(line, "cow") == visit.cow
+  visit.cups.push(line)
+}
+
+fn Auditor.check_milking(edit self, line: Str) {
+  visit = @visit.take() else panic("a milking ended with no cow in the stall")
+  (grams, to) = (number(line, "yield"), field(line, "to"))
+  expect number(line, "cow") == visit.cow
+  expect visit.cups.map(cup => field(cup, "teat")).sorted() == ["lf", "lr", "rf", "rr"]
+  expect visit.cups.all(cup => number(line, field(cup, "teat")) == number(cup, "yield"))
+  expect grams == visit.cups.sum(cup => number(cup, "yield"))
+
+  is_unusual = field(line, "unusual") != "no"
+  if visit.was_always_sick and number(line, "lf") > 0 { expect is_unusual }
+  expect to == if visit.was_held { "drain" } else if is_unusual { "bucket" } else { "tank" }
+  @delivered.get_or_insert(to, 0) += grams
+  if to != "tank" { @dirty_since = number(line, "time") }
+
+  edit record = @records.get(visit.cow) else panic("no such cow")
+  record.is_incomplete = visit.cups.any(cup => field(cup, "result") != "done")
+  expect (field(line, "complete") == "no") == record.is_incomplete
+  if not record.is_incomplete { record.emptied_at = visit.began_at }
+}
+
+// Sends a random request about one cow, and notes what it means.
+fn Auditor.meddle(edit self, edit farm: Farm, edit rng: Rng) {
+  cow = rng.between(1, @records.size)
+  edit record = @records.get(cow) else panic("no such cow")
+  request: Text = match rng.below(6) {
+    0 => {
+      record.is_held = rng.chance(0.3)
+      "{if record.is_held { "HOLD" } else { "UNHOLD" }} {cow}"
+    }
+    1 => {
+      record.is_blocked = rng.chance(0.2)
+      "{if record.is_blocked { "BLOCK" } else { "UNBLOCK" }} {cow}"
+    }
+    2 => {
+      record.min_interval = 3_600 * rng.below(5)
+      record.min_yield = 2_000 * rng.below(5)
+      record.overdue_after = record.min_interval + 3_600 * rng.below(5)
+      "PERMIT {cow} {record.min_interval} {record.min_yield} {record.overdue_after}"
+    }
+    3 => {
+      record.allowance = rng.below(9_000)
+      "FEED {cow} {record.allowance}"
+    }
+    4 => {
+      health = ["healthy", "healthy", "healthy", "awkward", "mastitis", "bleeding"][rng.below(6)]
+      record.is_sick = health is "mastitis" | "bleeding"
+      "HEALTH {cow} lf {health}"
+    }
+    else => "FETCH {cow}"
+  }
+
+  send_all(edit farm, [request])
+  if edit @visit is some(visit) and visit.cow == cow {
+    visit.was_held = visit.was_held or record.is_held
+    visit.was_always_sick = visit.was_always_sick and record.is_sick
+  }
+}
+
+fn audit(size: HerdSize, seed: Int, requests: Int) -> Auditor {
+  var farm = Farm(size, seed), rng = random.stream(seed, 1)
+  var auditor = Auditor(edit farm)
+  for _ in 0..requests {
+    auditor.meddle(edit farm, edit rng)
+    send_all(edit farm, ["ADVANCE {rng.below([2, 200, 2_000][rng.below(3)])}"])
+    auditor.catch_up(edit farm)
+  }
+
+  auditor
+}
+
+test "the rules hold for a small herd whose settings change all the time" {
+  auditor = audit(each(1, 3), each(0..6), 1_000)
+  expect ["tank", "drain", "bucket"].all(place => auditor.delivered.has(place))
+}
+
+test "the rules hold for a herd that keeps the stall busy" { _ = audit(120, 1, 1_500) }
+
+test "the extremes of every number are either refused or safe to run with" {
+  var farm = Farm(1, each(Int.min_value(), Int.max_value()))
+  n = each("0", "100000", "72057594037927936", "9223372036854775807", "9223372036854775808", "-1")
+  for request in [
+    "COW {n}",
+    "EVENTS {n}",
+    "FEED 1 {n}",
+    "PERMIT 1 {n} {n} {n}",
+    "PERMIT 1 0 0 {n}",
+    "ADVANCE {n}",
+  ] {
+    reply = send(edit farm, request)
+    expect reply.starts_with("OK") or reply is "ERR bad" | "ERR missing"
+    send_all(edit farm, ["ADVANCE 30000", "HERD", "OVERDUE"])
+  }
+}
