@@ -3,21 +3,64 @@
 import exec
 import net
 import settings
+import tasks
+import server/listener
+
+fn ask(edit client: listener.Connection, request: Str, expected_start: Str) -> Text {
+  client.send("{request}\n")
+  reply = client.read_line(1_000).utf8_lossy()
+  if not reply.starts_with(expected_start) { panic("{request} got {reply}") }
+  reply
+}
+
+fn ask_for_listing(edit client: listener.Connection, request: Str) -> List<Text> {
+  count = ask(edit client, request, "OK ")[3..].to_int() else panic("{request} isn't a listing")
+  var lines = List<Text>()
+  for _ in 0..count { lines.push(client.read_line(1_000).utf8_lossy()) }
+  lines
+}
+
+// Holds the whole herd, and runs it until the journal has had to drop its oldest events.
+fn run_largest_farm(port: net.Port) {
+  socket = net.connect("127.0.0.1", port)
+  var client = listener.wrap_outgoing(socket.id(), 60s)
+  for cow in 1..=1_000 { _ = ask(edit client, "HOLD {cow}", "OK") }
+  for day in 1..=150 {
+    _ = ask(edit client, "ADVANCE 86400", "OK time={day * 86_400}")
+  }
+
+  if not ask(edit client, "STATUS", "OK ").contains(" tank=0 ") {
+    panic("held milk is in the tank")
+  }
+
+  if ask_for_listing(edit client, "HERD").size != 1_000 { panic("some cows are missing") }
+  if ask_for_listing(edit client, "OVERDUE").size < 900 { panic("one stall can't milk so many") }
+
+  events = ask_for_listing(edit client, "EVENTS 0")
+  if events.size != 1_000 or events[0].starts_with("id=1 ") { panic("wrong page of events") }
+}
+
+fn poll_with_many_clients(port: net.Port) {
+  _ = tasks.map_index(100, i => {
+    socket = net.connect("127.0.0.1", port)
+    var client = listener.wrap_outgoing(socket.id(), 60s)
+    _ = ask(edit client, "FEED {i + 1} {i}", "OK")
+    _ = ask_for_listing(edit client, "EVENTS 0")
+    cow = ask(edit client, "COW {i + 1}", "OK ")
+    if not cow.contains(" allowance={i} ") { panic("a change was lost") }
+  })
+}
 
 fn main() {
   program = Env.get("PROGRAM") else panic("PROGRAM isn't set")
   port = settings.port("PORT") else panic("PORT isn't set")
-  command = exec.any_program(program, ["--listen", "127.0.0.1:{port}", "--cows", "1000"])
+  command =
+    exec.any_program(program, ["--listen", "127.0.0.1:{port}", "--cows", "1000", "--speed", "0"])
   :started(server) = exec.start(command, exec.Start { output: :pipe, error: :inherit })
     else panic("the server didn't start")
   if Exec.stream(server, :output)?.next() is none { panic("the server didn't start") }
 
-  var clients = List<net.Conn>()
-  for _ in 0..100 { clients.push(net.connect("127.0.0.1", port)) }
-  for client in clients { client.add("COW 1000\n".bytes) }
-  for client in clients {
-    if not (client.next() else []).starts_with("OK cow=1000 ") { panic("wrong reply") }
-  }
-
+  run_largest_farm(port)
+  poll_with_many_clients(port)
   if exec.stop(server, :term, 10s) is not :exited(0) { panic("the server didn't stop cleanly") }
 }
