@@ -17,3 +17,26 @@
    early, and an overdue cow is never turned away.
 6. Each cup comes off when its own flow fades, whatever the other three are doing.
 7. The reports add up: every gram of milk is in one milking's report and at one destination.
+
+## Other rules
+- A cow is overdue by the time since her last *complete* milking, so one with a teat that keeps
+  failing is reported. She stays overdue until a complete milking has ended.
+- The overdue alert is checked once a farm minute, and is raised once each time she becomes overdue.
+- A milking that's under way isn't stopped by `BLOCK`, and a hold doesn't recall milk that has
+  already been sent.
+- Only an admitted cow is fed, with one portion of at most 4,000 grams as she comes in.
+- A third of the allowance is available at midnight, and the rest is released evenly until 16:00.
+  What she doesn't collect isn't carried into the next day.
+- If her allowance is lowered below what she has eaten, she gets no more that day.
+- One arm attaches the cups in turn. An attempt takes 10 seconds, and a cup gets three in all,
+  counting those after a kick.
+- A cup comes off after 10 seconds under 2 grams a second. After 15 minutes it comes off anyway,
+  which makes the milking incomplete.
+- Milk is unusual if any second of any quarter's flow has blood, or a conductivity 15% or more over
+  that quarter's own normal. The whole milking then goes to the bucket, or to the drain if she's held.
+- A quarter's normal conductivity follows its normal milk only, and its expected yield is learned
+  only between two milkings that emptied it.
+- A rinse takes 3 minutes, and a released cow takes 20 seconds to walk through.
+- Cows come in the order that they reached the gate, and a fetched cow doesn't jump the queue.
+- Quarters also get troubles by chance, which pass in a few days. One set by `HEALTH` lasts until
+  it's changed.

@@ -1,3 +1,103 @@
 # Robotic milking stall
 
-A simulated milking robot and herd, for testing farm software over TCP. See SPEC.md.
+A simulated milking robot and a made-up herd, for testing farm software over TCP. Cows wander in
+when they please. The robot admits or releases each one, feeds her, milks her four teats
+independently, and sends the milk to the tank, the drain or a bucket.
+
+    stet build
+    tmp/main --listen 127.0.0.1:9000 --speed 0
+
+| Option | Default | Meaning |
+|-|-|-|
+| `--cows N` | 50 | The size of the herd, from 1 to 1,000. One stall keeps up with about 60. |
+| `--seed N` | 1 | The same seed, with the same requests at the same farm times, gives the same run. |
+| `--speed N` | 1 | Farm seconds per real second, up to 3,600. At 0, only `ADVANCE` moves the clock. |
+
+Nothing is saved, and there's no sign-in, so anyone who can reach the port controls the farm.
+
+## A session
+Connect with any client that sends lines. Requests are marked `>` here.
+
+    > HOLD 7
+    OK
+    > PERMIT 7 0 0 43200
+    OK
+    > FETCH 7
+    OK
+    > ADVANCE 120
+    OK time=120
+    > STATUS
+    OK time=120 last_event=4 queue=0 tank=0 drain=0 bucket=0 state=milking cow=7 lf=done:528 rf=done:554 lr=on:660 rr=on:643
+    > ADVANCE 222
+    OK time=342
+    > EVENTS 5
+    OK 3
+    id=6 time=162 event=cup cow=7 teat=rr result=done yield=752
+    id=7 time=162 event=milked cow=7 yield=2536 lf=528 rf=554 lr=702 rr=752 duration=161 complete=yes hold=yes unusual=no to=drain
+    id=8 time=342 event=rinsed
+
+## The protocol
+A request is one line. The reply is `OK`, perhaps with `key=value` fields, or `ERR word`. A listing
+is `OK n` and then n lines. Times are in seconds, on a clock that starts from 0 at a midnight, and
+weights are in grams. Cows are numbered from 1, and the teats are `lf`, `rf`, `lr` and `rr`.
+
+| To poll | Reply |
+|-|-|
+| `STATUS` | The time, the queue's length, the milk sent to each place, and a `state`: `idle`, `releasing`, `rinsing`, or `milking` with each cup's state and yield. A cup is `waiting`, `attaching`, `on`, or one of the results below. |
+| `COW cow` | Her `verdict` if she came now, the time `elapsed` since her last complete milking began, her `expected` yield, `incomplete`, `hold`, `allowance`, `fed_today`, and her permission. |
+| `HERD` | A listing of the same for every cow. |
+| `OVERDUE` | A listing of the overdue cows, with the longest wait first. |
+| `EVENTS id` | A listing of up to 1,000 events after that id. Start with 0. The latest 100,000 are kept, so a gap in the ids means that you've missed some. |
+
+| To set | Effect |
+|-|-|
+| `PERMIT cow min_interval min_yield overdue_after` | When she may be milked. It starts as `21600 8000 43200`, and the first can't exceed the last. |
+| `BLOCK cow`, `UNBLOCK cow` | A blocked cow is always released, and is never overdue. |
+| `HOLD cow`, `UNHOLD cow` | A held cow is milked as usual, but her milk goes down the drain. |
+| `FEED cow grams` | Her daily allowance, up to 100,000. It starts as 6,000. |
+
+| To steer the simulation | Effect |
+|-|-|
+| `ADVANCE seconds` | Runs the farm for up to 86,400 seconds at once. |
+| `FETCH cow` | She joins the queue at the gate. |
+| `HEALTH cow teat state` | Makes a quarter `healthy`, `mastitis`, `bleeding`, or `awkward` so that no cup attaches. |
+
+| Event | Fields |
+|-|-|
+| `admitted` | `cow`, `verdict` (`due`, `incomplete` or `overdue`), `expected`, `feed` |
+| `released` | `cow`, `verdict` (`too_soon`, `low_yield` or `blocked`) |
+| `missed`, `kicked` | `cow`, `teat`, `attempt`. A cup didn't attach, or was kicked off. |
+| `cup` | `cow`, `teat`, `result` (`done`, `failed` or `timed_out`), `yield` |
+| `milked` | `cow`, `yield`, each teat's yield, `duration`, `complete`, `hold`, `unusual` (`no`, or a list such as `lf:blood,rr:conductivity`), `to` (`tank`, `drain` or `bucket`) |
+| `rinsed` | None. The line is clean again. |
+| `overdue` | `cow`, `elapsed` |
+
+The errors are `args` (too many or too few), `bad` (malformed or out of range) and `missing` (no
+such cow, or no such event yet). The server closes the connection after `unknown` (not a command),
+`long` (over 256 bytes), `full` (too many clients), or ten idle minutes.
+
+## What's proved
+These are about the robot's own logic, for every input on which it doesn't panic.
+- **Holds.** The tank gets milk only as a milking ends, and never if the cow was on hold at any
+  moment of her visit. Nothing that the robot does by itself lifts a hold.
+- **Destinations.** Each destination gains exactly the yield that's reported for it. Milk goes to
+  the tank exactly when there was no hold and nothing unusual was found. Finding it is only tested.
+- **Rinsing.** Diverted milk starts a rinse, and no cow comes in until that has counted down.
+- **Feed.** No portion takes a cow's total for the calendar day past her allowance at that moment.
+  That the reported feed is that portion is only tested.
+- **Admission.** A cow is admitted exactly when she isn't blocked, and she's incompletely milked,
+  overdue, or at both her minimum interval and her minimum yield. A milking is complete only if all
+  four cups are `done`. Working out her elapsed time and expected yield is only tested.
+- **Cups.** What happens to a cup that's milking depends on its own sensors alone. It's `done`
+  exactly when its flow has stayed low for ten seconds, and isn't taken off a flowing teat before
+  its time limit.
+
+The rest is only tested: the protocol, the herd, the clock, the arm, overdue alerts, and that each
+request reaches the right rule. src/farm.tests audits long random runs from the replies alone.
+
+## The code
+- **The robot** is stall.stet, with cow, admission, forecast, feed, cluster, cup, quality, routing
+  and overdue. It knows the animals only by their starting records and its cups' sensors.
+- **The animals** are herd.stet and animal.stet.
+- **farm.stet** runs both a second at a time, and keeps the events in a journal.
+- **The server** is main.stet, with talk, protocol, queries, commands and pace.
