@@ -12,16 +12,32 @@ fn Animal.milk_out(edit self, edit rng: Rng) -> Cluster {
   cluster
 }
 
-test "after eight hours, a calm cow gives about a third of her daily yield" (seed: Int) {
+// After eight hours she has about a third of a day's milk, and gives it all from every teat that a
+// cup can reach.
+fn check_calm_milking(seed: Int) -> Cluster {
   var rng = random.new(seed)
   var animal = calm_animal(edit rng)
   animal.begin_milking(8 * hour, edit rng)
   stored = animal.stored()
   cluster = animal.milk_out(edit rng)
 
-  expect cluster.is_complete()
-  expect cluster.grams() + animal.stored() == stored and animal.stored() < 100
-  expect 30 <= 100 * cluster.grams() / animal.glands.sum(gland => gland.daily_yield) <= 36
+  expect cluster.grams() + animal.stored() == stored
+  for i, gland in animal.glands {
+    cup = cluster.cups[i]
+    expect cup.state == if gland.health is :awkward { :failed } else { :done }
+    expect if gland.health is :awkward { cup.grams == 0 } else { gland.milk < 25 }
+
+    daily_yield = gland.daily_yield * (if gland.health is :mastitis { 65 } else { 100 }) / 100
+    expect 30 <= 100 * (cup.grams + gland.milk) / daily_yield <= 36
+  }
+
+  cluster
+}
+
+test "a calm cow gives the milk that she has made" (seed: Int) { _ = check_calm_milking(seed) }
+
+test "a calm cow may get an awkward teat by chance, and is then milked incompletely" {
+  expect not check_calm_milking(6_553_629).is_complete()
 }
 
 test "milk that the robot misses stays in her udder, up to a day's worth" (seed: Int) {
