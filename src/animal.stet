@@ -1,9 +1,8 @@
 // One made-up animal, as she really is. The robot only learns about her through its sensors.
-import arrays
 import random { Rng }
 import ./cow { QuarterHistory }
 import ./cup { Action, Conductivity, Sample, Signal }
-import ./units { day, Grams, hour, minute, Quarter, Seconds, Time }
+import ./units { day, Grams, hour, map_quarters, minute, Quarter, Seconds, Time }
 
 // Each quarter's share of the udder's milk, in percent. The rear quarters give more.
 const shares = [21, 21, 29, 29]
@@ -48,7 +47,7 @@ pub type Animal {
 pub fn Animal.new(edit rng: Rng) -> Animal {
   (daily_yield, flow) = (rng.between(20_000, 44_000), rng.between(11, 18))
   conductivity = rng.between(4_300, 6_300)
-  glands = arrays.map(shares, share => Gland {
+  glands = map_quarters(shares, share => Gland {
     daily_yield: daily_yield * (share + rng.between(-2, 2)) / 100,
     peak_flow: flow + rng.between(-2, 2),
     conductivity: conductivity + rng.between(-150, 150),
@@ -68,7 +67,7 @@ pub fn Animal.new(edit rng: Rng) -> Animal {
 }
 
 pub fn Animal.history(self) -> [QuarterHistory; 4] {
-  arrays.map(@glands, gland => QuarterHistory {
+  map_quarters(@glands, gland => QuarterHistory {
     daily_yield: gland.daily_yield,
     conductivity: gland.conductivity,
   })

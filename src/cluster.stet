@@ -1,13 +1,12 @@
 // The four cups of one milking, and the single arm that attaches them.
-import arrays
 import ./cup { Action, Cup, Mishap, Signal }
-import ./units { Grams }
+import ./units { Grams, map_quarters }
 
 pub type Cluster { pub readonly cups: [Cup; 4] }
 
 pub fn Cluster.new() -> Cluster { Cluster { cups: [Cup(); 4] } }
 
-pub fn Cluster.actions(self) -> [Action; 4] { arrays.map(@cups, cup => cup.action()) }
+pub fn Cluster.actions(self) -> [Action; 4] { map_quarters(@cups, cup => cup.action()) }
 
 pub fn Cluster.has_ended(self) -> Bool { @cups.all(cup => cup.state.has_ended) }
 

@@ -1,12 +1,11 @@
 // What the robot knows about one cow.
-import arrays
 import ./admission { Permission, Standing }
 import ./cluster { Cluster }
 import ./cup { Conductivity }
 import ./feed { Allowance, Ration }
 import ./forecast { Forecast }
 import ./quality { Baseline, Finding }
-import ./units { Grams, Time }
+import ./units { Grams, map_quarters, Time }
 
 // What the robot is told about one quarter of a cow when she joins the herd.
 pub data QuarterHistory { daily_yield: Grams, conductivity: Conductivity }
@@ -28,8 +27,8 @@ pub type Cow {
 pub fn Cow.new(history: [QuarterHistory; 4], emptied_at: Time) -> Cow {
   Cow {
     emptied_at,
-    forecasts: arrays.map(history, quarter => Forecast(quarter.daily_yield, emptied_at)),
-    baselines: arrays.map(history, quarter => Baseline(quarter.conductivity)),
+    forecasts: map_quarters(history, quarter => Forecast(quarter.daily_yield, emptied_at)),
+    baselines: map_quarters(history, quarter => Baseline(quarter.conductivity)),
   }
 }
 

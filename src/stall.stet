@@ -1,11 +1,10 @@
 // The robot: it takes one cow at a time, and keeps the records of all of them.
-import arrays
 import ./cluster { Cluster }
 import ./cow { Cow, Setting }
 import ./cup { Signal }
 import ./events { Event, Milking }
 import ./routing { Totals }
-import ./units { CowId, minute, Quarter, Seconds, Time }
+import ./units { CowId, map_quarters, minute, Quarter, Seconds, Time }
 
 // How long a released cow takes to walk through.
 const release_seconds = 20
@@ -165,7 +164,7 @@ fn report(visit: Visit, cow: Cow, now: Time) -> Milking {
   findings = cow.findings(visit.cluster)
   Milking {
     cow: visit.cow,
-    yields: arrays.map(visit.cluster.cups, cup => cup.grams),
+    yields: map_quarters(visit.cluster.cups, cup => cup.grams),
     duration: now - visit.began_at,
     is_complete: visit.cluster.is_complete(),
     was_held: visit.was_held,

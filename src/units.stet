@@ -15,3 +15,8 @@ pub type CowId = distinct Int
 
 // The quarters of an udder: left and right, front and rear. An array of four is in this order.
 pub type Quarter = lf | rf | lr | rr
+
+// Makes one value for each quarter from another.
+pub fn map_quarters<T, R>(items: [T; 4], f: fn(T) -> R) -> [R; 4] {
+  [f(items[0]), f(items[1]), f(items[2]), f(items[3])]
+}
