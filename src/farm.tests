@@ -175,6 +175,8 @@ test "the rules hold for a small herd whose settings change all the time" {
   expect ["tank", "drain", "bucket"].all(place => auditor.delivered.has(place))
 }
 
+test "the rules hold for any seed" (seed: Int) { _ = audit(2, seed, 40) }
+
 test "the rules hold for a herd that keeps the stall busy" { _ = audit(120, 1, 1_500) }
 
 test "the extremes of every number are either refused or safe to run with" {
