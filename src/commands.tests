@@ -181,6 +181,76 @@ test "fetched cows come to the gate in the order that they were fetched" {
   expect events_named(edit farm, "released").map(line => number(line, "cow")) == [2, 3, 1]
 }
 
+// Five blocked cows, so that each visit is one `released` event.
+fn blocked_farm() -> Farm {
+  var farm = Farm(5, 1)
+  for cow in 1..=5 { send_all(edit farm, ["BLOCK {cow}"]) }
+  farm
+}
+
+// Returns the cow and the time of each of the last events, which must all be releases.
+fn last_releases(edit farm: Farm, count: Size) -> List<(Int, Int)> {
+  events = events_after(edit farm, farm.journal.last_id - count)
+  expect events.all(line => field(line, "event") == "released")
+  events.map(line => (number(line, "cow"), number(line, "time")))
+}
+
+test "cows who are fetched in the same second keep their order" {
+  var farm = blocked_farm()
+  send_all(edit farm, ["FETCH 5", "FETCH 3", "FETCH 1", "ADVANCE 60"])
+  expect last_releases(edit farm, 3) == [(5, 1), (3, 22), (1, 43)]
+}
+
+test "fetching a cow who is already in the queue changes nothing" {
+  var farm = blocked_farm(), fetched_once = blocked_farm()
+  send_all(edit farm, ["FETCH 5", "FETCH 3", "FETCH 5", "FETCH 1", "FETCH 3"])
+  expect send(edit farm, "STATUS").contains(" queue=3 ")
+  send_all(edit farm, ["ADVANCE 60"])
+  expect last_releases(edit farm, 3) == [(5, 1), (3, 22), (1, 43)]
+
+  send_all(edit fetched_once, ["FETCH 5", "FETCH 3", "FETCH 1", "ADVANCE 60"])
+  expect events_after(edit farm, 0) == events_after(edit fetched_once, 0)
+}
+
+test "cows who are fetched while the stall is busy keep their order" {
+  var farm = blocked_farm()
+  send_all(edit farm, ["FETCH 2", "ADVANCE 5", "FETCH 4", "FETCH 1", "ADVANCE 1", "FETCH 3"])
+  send_all(edit farm, ["ADVANCE 60"])
+  expect last_releases(edit farm, 4) == [(2, 1), (4, 22), (1, 43), (3, 64)]
+}
+
+test "fetching the cow who is in the stall queues her again, at the back" {
+  var farm = blocked_farm()
+  send_all(edit farm, ["FETCH 2", "ADVANCE 5", "FETCH 4", "FETCH 2"])
+  status = send(edit farm, "STATUS")
+  expect number(status, "queue") == 2 and field(status, "state") == "releasing"
+  send_all(edit farm, ["ADVANCE 60"])
+  expect last_releases(edit farm, 3) == [(2, 1), (4, 22), (2, 43)]
+}
+
+test "a fetched cow is behind one who wandered up in the same second" {
+  var farm = Farm(50, 1)
+  send_all(edit farm, ["BLOCK 2", "BLOCK 3", "BLOCK 47", "ADVANCE 440", "FETCH 2", "ADVANCE 10"])
+  expect send(edit farm, "STATUS").contains(" queue=1 ")  // Cow 47 has just wandered up.
+  send_all(edit farm, ["FETCH 3", "ADVANCE 40"])
+  expect last_releases(edit farm, 3) == [(2, 441), (47, 462), (3, 483)]
+}
+
+test "a fetched cow is ahead of one who wanders up a second later" {
+  var farm = Farm(50, 1)
+  send_all(edit farm, ["BLOCK 2", "BLOCK 49", "BLOCK 47", "ADVANCE 440", "FETCH 2", "ADVANCE 9"])
+  send_all(edit farm, ["FETCH 49", "ADVANCE 41"])
+  expect last_releases(edit farm, 3) == [(2, 441), (49, 462), (47, 483)]
+}
+
+test "a day with no FETCH ends as it always has for its seed" {
+  var farm = Farm(50, 1)
+  send_all(edit farm, ["ADVANCE 86400"])
+  expect send(edit farm, "STATUS")
+    == "OK time=86400 last_event=1147 queue=0 tank=1536683 drain=0 bucket=16185"
+      + " state=milking cow=1 lf=on:1207 rf=on:943 lr=on:926 rr=on:727"
+}
+
 test "a cow who is fetched all day long gets no more than her allowance" {
   var farm = Farm(1, 1)
   send_all(edit farm, ["PERMIT 1 0 0 0"])

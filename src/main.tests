@@ -79,6 +79,19 @@ test "clients that advance the clock at once each move it by their own step" {
   })
 }
 
+test "clients that fetch at once queue each cow once, and in each client's own order" {
+  with_server(() => {
+    for cow in 1..=3 { expect send("setup", "BLOCK {cow}") == "OK" }
+    requests = ["FETCH 3\nFETCH 1", "FETCH 3\nFETCH 2", "FETCH 3"]
+    replies = simulate(only: [], () => tasks.map_index(3, i => send("client-{i}", requests[i])))
+    expect replies == ["OK\nOK", "OK\nOK", "OK"]
+
+    expect send("setup", "ADVANCE 90") == "OK time=90"
+    cows = send("setup", "EVENTS 0").lines()[1..].map(line => number(line, "cow"))
+    expect cows == [3, 1, 2] or cows == [3, 2, 1]
+  })
+}
+
 test "once a hold is confirmed, the tank gets none of her milk, whatever other clients are doing" {
   with_server(() => {
     for request in ["BLOCK 2", "BLOCK 3", "PERMIT 1 0 0 0", "FETCH 1", "ADVANCE 60"] {
