@@ -73,6 +73,9 @@ pub fn Animal.history(self) -> [QuarterHistory; 4] {
   })
 }
 
+// Of two cows, the one with the lower place passes the gate first.
+pub fn Animal.place(self) -> Time { @arrives_at }
+
 pub fn Animal.plan_next_visit(edit self, now: Time, edit rng: Rng) {
   spread = @usual_gap - shortest_gap
   @arrives_at = now + shortest_gap + rng.between(0, spread) + rng.between(0, spread)

@@ -8,6 +8,27 @@ pub type HerdSize = Int where 1 <= it <= 1_000
 
 // All of the simulation's chance comes from `rng`, so a seed always gives the same run.
 pub type Herd { pub readonly animals: Map<CowId, Animal>, rng: Rng }
+  // **The queue.** A cow's place only changes when she's fetched or passes the gate.
+  claim every pub method except [fetch, next_at_gate] {
+    every id: CowId { keeps_place(old @animals, @animals, id) }
+  }
+
+// A cow who is waiting is ahead of any who wanders up in a later second.
+claim every a: Animal, b: Animal {
+  if a.arrives_at < b.arrives_at { a.place() < b.place() }
+}
+
+spec fn is_waiting(animals: Map<CowId, Animal>, id: CowId, now: Time) -> Bool {
+  animals.get(id) is some(animal) and animal.arrives_at <= now
+}
+
+spec fn is_ahead(animals: Map<CowId, Animal>, id: CowId, other: CowId) -> Bool {
+  animals.get(id) is some(a) and animals.get(other) is some(b) and a.place() < b.place()
+}
+
+spec fn keeps_place(before: Map<CowId, Animal>, after: Map<CowId, Animal>, id: CowId) -> Bool {
+  before.get(id)?.place() == after.get(id)?.place()
+}
 
 pub fn Herd.new(size: HerdSize, seed: Int) -> Herd {
   var rng = random.new(seed), animals = Map<CowId, Animal>()
@@ -21,6 +42,22 @@ pub fn Herd.queue_size(self, now: Time) -> Size {
 
 // Returns the cow who has been at the gate longest, who then leaves the queue.
 pub fn Herd.next_at_gate(edit self, now: Time) -> CowId? {
+  // Nobody is ahead of the cow who passes, and the gate only stays shut if nobody is waiting.
+  claim if result is some(id) {
+    is_waiting(old @animals, id, now) and not is_waiting(@animals, id, now)
+  }
+
+  claim every other: CowId {
+    match result {
+      some(id) => not is_ahead(old @animals, other, id)
+      none => not is_waiting(old @animals, other, now)
+    }
+  }
+
+  claim every other: CowId {
+    result == other or keeps_place(old @animals, @animals, other)
+  }
+
   var first: CowId? = none, earliest = now + 1
   for id, animal in @animals {
     if animal.arrives_at < earliest {
@@ -36,6 +73,17 @@ pub fn Herd.next_at_gate(edit self, now: Time) -> CowId? {
 }
 
 pub fn Herd.fetch(edit self, id: CowId, now: Time) {
+  // She joins now, behind everyone who is waiting. If she's waiting already, nothing changes.
+  claim if is_waiting(old @animals, id, now) {
+    identical(self, old self)
+  } else {
+    @animals.get(id)?.arrives_at == now and every other: CowId {
+      if is_waiting(old @animals, other, now) { is_ahead(@animals, other, id) }
+    }
+  }
+
+  claim every other: CowId { other == id or keeps_place(old @animals, @animals, other) }
+
   edit animal = @animals.get(id) else panic("the cow isn't in the herd")
   animal.fetch(now)
 }
