@@ -17,6 +17,10 @@
    early, and an overdue cow is never turned away.
 6. Each cup comes off when its own flow fades, whatever the other three are doing.
 7. The reports add up: every gram of milk is in one milking's report and at one destination.
+8. No cow passes the gate before one who was already waiting when she joined the queue, even if they
+   joined in the same farm second.
+9. The same seed, with the same requests in the same order at the same farm times, gives the same
+   run.
 
 ## Other rules
 - A cow is overdue by the time since her last *complete* milking, so one with a teat that keeps
@@ -37,6 +41,7 @@
 - A quarter's normal conductivity follows its normal milk only, and its expected yield is learned
   only between two milkings that emptied it.
 - A rinse takes 3 minutes, and a released cow takes 20 seconds to walk through.
-- Cows come in the order that they reached the gate, and a fetched cow doesn't jump the queue.
+- Cows who wander up in the same second join the queue lowest number first, and ahead of any cow who
+  is fetched in that second.
 - Quarters also get troubles by chance, which pass in a few days. One set by `HEALTH` lasts until
   it's changed.

@@ -10,7 +10,7 @@ independently, and sends the milk to the tank, the drain or a bucket.
 | Option | Default | Meaning |
 |-|-|-|
 | `--cows N` | 50 | The size of the herd, from 1 to 1,000. One stall keeps up with about 60. |
-| `--seed N` | 1 | The same seed, with the same requests at the same farm times, gives the same run. |
+| `--seed N` | 1 | The same seed, with the same requests in the same order at the same farm times, gives the same run. |
 | `--speed N` | 1 | Farm seconds per real second, up to 3,600. At 0, only `ADVANCE` moves the clock. |
 
 Nothing is saved, and there's no sign-in, so anyone who can reach the port controls the farm.
@@ -59,7 +59,7 @@ weights are in grams. Cows are numbered from 1, and the teats are `lf`, `rf`, `l
 | To steer the simulation | Effect |
 |-|-|
 | `ADVANCE seconds` | Runs the farm for up to 86,400 seconds at once. |
-| `FETCH cow` | She joins the queue at the gate. |
+| `FETCH cow` | She joins the back of the queue at the gate, even if she's in the stall. If she's in the queue already, nothing changes. |
 | `HEALTH cow teat state` | Makes a quarter `healthy`, `mastitis`, `bleeding`, or `awkward` so that no cup attaches. |
 
 | Event | Fields |
@@ -77,7 +77,7 @@ such cow, or no such event yet). The server closes the connection after `unknown
 `long` (over 256 bytes), `full` (too many clients), or ten idle minutes.
 
 ## What's proved
-These are about the robot's own logic, for every input on which it doesn't panic.
+These are about the robot's own logic and the queue at its gate, for every input on which it doesn't panic.
 - **Holds.** The tank gets milk only as a milking ends, and never if the cow was on hold at any
   moment of her visit. Nothing that the robot does by itself lifts a hold.
 - **Destinations.** Each destination gains exactly the yield that's reported for it. Milk goes to
@@ -91,9 +91,14 @@ These are about the robot's own logic, for every input on which it doesn't panic
 - **Cups.** What happens to a cup that's milking depends on its own sensors alone. It's `done`
   exactly when its flow has stayed low for ten seconds, and isn't taken off a flowing teat before
   its time limit.
+- **The queue.** A fetched cow joins behind every cow who is waiting, and ahead of any who wanders up
+  in a later second. Fetching a waiting cow changes nothing. A cow keeps her place until she passes
+  the gate, and nobody is ahead of her when she does. The order of cows who wander up in the same
+  second is only tested.
 
-The rest is only tested: the protocol, the herd, the clock, the arm, overdue alerts, and that each
-request reaches the right rule. src/farm.tests audits long random runs from the replies alone.
+The rest is only tested: the protocol, the animals, the clock, the arm, overdue alerts, that a seed
+repeats its run, and that each request reaches the right rule. src/farm.tests audits long random
+runs from the replies alone, and src/herd.tests compares the queue with a plain list.
 
 ## The code
 - **The robot** is stall.stet, with cow, admission, forecast, feed, cluster, cup, quality, routing

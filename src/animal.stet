@@ -37,8 +37,9 @@ type Gland {
 
 pub type Animal {
   glands: [Gland; 4],
-  pub readonly filled_at: Time,   // When the milk in her glands was last brought up to date.
-  pub readonly arrives_at: Time,  // When she next joins the queue, or when she joined it.
+  pub readonly filled_at: Time,         // When the milk in her glands was last brought up to date.
+  pub readonly arrives_at: Time,        // When she next joins the queue, or when she joined it.
+  pub readonly fetch_number: Size = 0,  // The fetch that queued her, or 0 if she comes by herself.
   usual_gap: Seconds,
   miss_chance: F64,  // For each attempt to attach a cup.
   kick_chance: F64,  // For each second that a cup is on.
@@ -73,16 +74,20 @@ pub fn Animal.history(self) -> [QuarterHistory; 4] {
   })
 }
 
-// Of two cows, the one with the lower place passes the gate first.
-pub fn Animal.place(self) -> Time { @arrives_at }
+// Of two cows, the one with the lower place passes the gate first. A second's wanderers are already
+// waiting when its requests are run, so they come first, and then the fetched cows in turn.
+pub fn Animal.place(self) -> (Time, Size) { (@arrives_at, @fetch_number) }
 
 pub fn Animal.plan_next_visit(edit self, now: Time, edit rng: Rng) {
   spread = @usual_gap - shortest_gap
   @arrives_at = now + shortest_gap + rng.between(0, spread) + rng.between(0, spread)
+  @fetch_number = 0
 }
 
-// She joins the queue now, or keeps her place if she's in it already.
-pub fn Animal.fetch(edit self, now: Time) { @arrives_at = min(@arrives_at, now) }
+pub fn Animal.fetch(edit self, now: Time, fetch_number: Size) {
+  @arrives_at = now
+  @fetch_number = fetch_number
+}
 
 // A trouble that's set here lasts until it's changed again.
 pub fn Animal.set_health(edit self, quarter: Quarter, health: Health) {

@@ -243,6 +243,21 @@ test "a fetched cow is ahead of one who wanders up a second later" {
   expect last_releases(edit farm, 3) == [(2, 441), (49, 462), (47, 483)]
 }
 
+test "a seed and the same fetches give the same run, however the time is cut up" {
+  var at_once = Farm(9, 7), in_steps = Farm(9, 7)
+  for round in 0..20 {
+    for cow in [9 - round % 9, 5, 1 + round % 4] {
+      send_all(edit at_once, ["FETCH {cow}"])
+      send_all(edit in_steps, ["FETCH {cow}", "STATUS", "ADVANCE 0"])
+    }
+
+    send_all(edit at_once, ["ADVANCE 900"])
+    send_all(edit in_steps, ["ADVANCE 1", "ADVANCE 899"])
+  }
+
+  expect events_after(edit in_steps, 0) == events_after(edit at_once, 0)
+}
+
 test "a day with no FETCH ends as it always has for its seed" {
   var farm = Farm(50, 1)
   send_all(edit farm, ["ADVANCE 86400"])

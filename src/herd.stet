@@ -7,7 +7,13 @@ import ./units { CowId, Quarter, Time }
 pub type HerdSize = Int where 1 <= it <= 1_000
 
 // All of the simulation's chance comes from `rng`, so a seed always gives the same run.
-pub type Herd { pub readonly animals: Map<CowId, Animal>, rng: Rng }
+pub type Herd {
+  pub readonly animals: Map<CowId, Animal>,
+  rng: Rng,
+  fetches: Size = 0,  // How many times a cow has joined the queue by being fetched.
+}
+  claim every _, animal in @animals { animal.fetch_number <= @fetches }
+
   // **The queue.** A cow's place only changes when she's fetched or passes the gate.
   claim every pub method except [fetch, next_at_gate] {
     every id: CowId { keeps_place(old @animals, @animals, id) }
@@ -40,7 +46,8 @@ pub fn Herd.queue_size(self, now: Time) -> Size {
   @animals.count((_, animal) => animal.arrives_at <= now)
 }
 
-// Returns the cow who has been at the gate longest, who then leaves the queue.
+// Returns the cow at the front of the queue, who then leaves it. Of cows who wandered up in the
+// same second, that's the one with the lowest number.
 pub fn Herd.next_at_gate(edit self, now: Time) -> CowId? {
   // Nobody is ahead of the cow who passes, and the gate only stays shut if nobody is waiting.
   claim if result is some(id) {
@@ -58,11 +65,16 @@ pub fn Herd.next_at_gate(edit self, now: Time) -> CowId? {
     result == other or keeps_place(old @animals, @animals, other)
   }
 
-  var first: CowId? = none, earliest = now + 1
+  var first: CowId? = none, lowest: (Time, Size) = (now + 1, 0)
   for id, animal in @animals {
-    if animal.arrives_at < earliest {
+    invariant lowest == if first is some(found) { @animals[found].place() } else { (now + 1, 0) }
+    invariant every other, seen in @animals {
+      _rest.has(other) or seen.arrives_at > now or lowest <= seen.place()
+    }
+
+    if animal.arrives_at <= now and animal.place() < lowest {
       first = id
-      earliest = animal.arrives_at
+      lowest = animal.place()
     }
   }
 
@@ -85,7 +97,9 @@ pub fn Herd.fetch(edit self, id: CowId, now: Time) {
   claim every other: CowId { other == id or keeps_place(old @animals, @animals, other) }
 
   edit animal = @animals.get(id) else panic("the cow isn't in the herd")
-  animal.fetch(now)
+  if animal.arrives_at <= now { return }
+  @fetches += 1
+  animal.fetch(now, @fetches)
 }
 
 pub fn Herd.set_health(edit self, id: CowId, quarter: Quarter, health: Health) {
