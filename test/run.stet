@@ -20,13 +20,33 @@ fn ask_for_listing(edit client: listener.Connection, request: Str) -> List<Text>
   lines
 }
 
+// Fetches the whole herd in one second, highest number first. They're blocked meanwhile, so that
+// each visit is one event.
+fn pass_longest_queue(edit client: listener.Connection) {
+  for cow in reverse 1..=1_000 {
+    _ = ask(edit client, "BLOCK {cow}", "OK")
+    _ = ask(edit client, "FETCH {cow}", "OK")
+  }
+
+  _ = ask(edit client, "STATUS", "OK time=0 last_event=0 queue=1000 ")
+  _ = ask(edit client, "ADVANCE 21000", "OK")
+  events = ask_for_listing(edit client, "EVENTS 0")
+  if events.size != 1_000 { panic("some cows didn't pass the gate") }
+  for i, event in events {
+    if not event.contains(" cow={1_000 - i} ") { panic("a cow jumped the queue: {event}") }
+  }
+
+  for cow in 1..=1_000 { _ = ask(edit client, "UNBLOCK {cow}", "OK") }
+}
+
 // Holds the whole herd, and runs it until the journal has had to drop its oldest events.
 fn run_largest_farm(port: net.Port) {
   socket = net.connect("127.0.0.1", port)
   var client = listener.wrap_outgoing(socket.id(), 60s)
+  pass_longest_queue(edit client)
   for cow in 1..=1_000 { _ = ask(edit client, "HOLD {cow}", "OK") }
   for day in 1..=150 {
-    _ = ask(edit client, "ADVANCE 86400", "OK time={day * 86_400}")
+    _ = ask(edit client, "ADVANCE 86400", "OK time={21_000 + day * 86_400}")
   }
 
   if not ask(edit client, "STATUS", "OK ").contains(" tank=0 ") {
