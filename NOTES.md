@@ -1,12 +1,5 @@
 # Notes
 
-## Open questions
-- **Is a feed allowance for a calendar day, or for any 24 hours?** It's taken to be for a calendar
-  day of the farm's clock, so the 24 hours around a midnight can hold more than one allowance.
-- **Should a farm outlive its process?** It's taken to be a test fixture, so nothing is saved. A
-  restart makes a new farm from the seed, with an empty tank and no holds.
-- **How early may an incompletely milked cow return?** At once: she's admitted on her next visit.
-
 ## Rules that must always hold
 1. Milk from a cow on hold never reaches the main tank, even if the hold begins or ends while she's
    being milked.
@@ -23,12 +16,16 @@
    run.
 
 ## Other rules
+- An incompletely milked cow may return at once: unless she's blocked, she's admitted on her next
+  visit.
 - A cow is overdue by the time since her last *complete* milking, so one with a teat that keeps
   failing is reported. She stays overdue until a complete milking has ended.
 - The overdue alert is checked once a farm minute, and is raised once each time she becomes overdue.
 - A milking that's under way isn't stopped by `BLOCK`, and a hold doesn't recall milk that has
   already been sent.
 - Only an admitted cow is fed, with one portion of at most 4,000 grams as she comes in.
+- A feed allowance is for a calendar day of the farm's clock, so the 24 hours around a midnight can
+  hold more than one allowance.
 - A third of the allowance is available at midnight, and the rest is released evenly until 16:00.
   What she doesn't collect isn't carried into the next day.
 - If her allowance is lowered below what she has eaten, she gets no more that day.
@@ -45,3 +42,5 @@
   is fetched in that second.
 - Quarters also get troubles by chance, which pass in a few days. One set by `HEALTH` lasts until
   it's changed.
+- Nothing is saved across a restart, which makes a new farm from the seed, with an empty tank and no
+  holds.
