@@ -38,8 +38,8 @@
 - A quarter's normal conductivity follows its normal milk only, and its expected yield is learned
   only between two milkings that emptied it.
 - A rinse takes 3 minutes, and a released cow takes 20 seconds to walk through.
-- Cows who wander up in the same second join the queue lowest number first, and ahead of any cow who
-  is fetched in that second.
+- Cows who wander up in the same second join the queue lowest number first, and ahead of any cow
+  who is fetched in that second.
 - Quarters also get troubles by chance, which pass in a few days. One set by `HEALTH` lasts until
   it's changed.
 - Nothing is saved across a restart, which makes a new farm from the seed, with an empty tank and no

@@ -77,7 +77,8 @@ such cow, or no such event yet). The server closes the connection after `unknown
 `long` (over 256 bytes), `full` (too many clients), or ten idle minutes.
 
 ## What's proved
-These are about the robot's own logic and the queue at its gate, for every input on which it doesn't panic.
+These are about the robot's own logic and the queue at its gate, for every input on which it doesn't
+panic.
 - **Holds.** The tank gets milk only as a milking ends, and never if the cow was on hold at any
   moment of her visit. Nothing that the robot does by itself lifts a hold.
 - **Destinations.** Each destination gains exactly the yield that's reported for it. Milk goes to
@@ -91,10 +92,10 @@ These are about the robot's own logic and the queue at its gate, for every input
 - **Cups.** What happens to a cup that's milking depends on its own sensors alone. It's `done`
   exactly when its flow has stayed low for ten seconds, and isn't taken off a flowing teat before
   its time limit.
-- **The queue.** A fetched cow joins behind every cow who is waiting, and ahead of any who wanders up
-  in a later second. Fetching a waiting cow changes nothing. A cow keeps her place until she passes
-  the gate, and nobody is ahead of her when she does. The order of cows who wander up in the same
-  second is only tested.
+- **The queue.** A fetched cow joins behind every cow who is waiting, and ahead of any who wanders
+  up in a later second. Fetching a waiting cow changes nothing. A waiting cow keeps her place until
+  she passes the gate, and nobody is ahead of her when she does. The order of cows who wander up in
+  the same second is only tested.
 
 The rest is only tested: the protocol, the animals, the clock, the arm, overdue alerts, that a seed
 repeats its run, and that each request reaches the right rule. src/farm.tests audits long random
