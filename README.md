@@ -83,7 +83,8 @@ panic.
   moment of her visit. Nothing that the robot does by itself lifts a hold.
 - **Destinations.** Each destination gains exactly the yield that's reported for it. Milk goes to
   the tank exactly when there was no hold and nothing unusual was found. Finding it is only tested.
-- **Rinsing.** Diverted milk starts a rinse, and no cow comes in until that has counted down.
+- **Rinsing.** Diverted milk starts a rinse of 180 seconds, and no cow comes in until that has
+  counted down.
 - **Feed.** No portion takes a cow's total for the calendar day past her allowance at that moment.
   That the reported feed is that portion is only tested.
 - **Admission.** A cow is admitted exactly when she isn't blocked, and she's incompletely milked,

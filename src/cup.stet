@@ -43,8 +43,9 @@ pub type Cup {
   pub readonly seconds: Seconds = 0,      // How long it has been attaching, or on.
   pub readonly low_seconds: Seconds = 0,  // How long the flow has been low without a break.
 }
-  claim @attempts <= max_attempts and (@state is not :waiting or @attempts < max_attempts)
-  claim @state is not :on or @seconds < max_seconds_on
+  // It gets three attempts, and is on for 15 minutes at most.
+  claim @attempts <= 3 and (@state is not :waiting or @attempts < 3)
+  claim @state is not :on or @seconds < 900
 
 pub fn Cup.new() -> Cup { Cup {} }
 
@@ -69,13 +70,14 @@ pub fn Cup.sense(edit self, signal: Signal) -> Mishap? {
   // A cup is done exactly when its flow has been low for long enough, and it counts all its milk.
   claim if old @state is :on and signal is :milk(sample) {
     @grams == old @grams + sample.grams
-      and @low_seconds == (if sample.grams < fade_flow { old @low_seconds + 1 } else { 0 })
-      and (@state is :done) == (@low_seconds >= fade_seconds)
+      and @seconds == old @seconds + 1
+      and @low_seconds == (if sample.grams < 2 { old @low_seconds + 1 } else { 0 })
+      and (@state is :done) == (@low_seconds >= 10)
   }
 
   // It's never pulled off a teat that's still flowing, until the time limit.
-  claim if old @state is :on and signal is :milk(sample) and sample.grams >= fade_flow {
-    @state is :on or old @seconds + 1 == max_seconds_on
+  claim if old @state is :on and signal is :milk(sample) and sample.grams >= 2 {
+    @state is :on or old @seconds + 1 == 900
   }
 
   // A quarter is never taken for empty unless its flow was measured.

@@ -39,14 +39,15 @@ pub fn Ration.eaten_today(self, now: Time) -> Grams {
 pub fn Ration.serve(edit self, now: Time) -> Grams {
   require now >= 0 and now / day >= @date
 
-  claim @meals == old @meals + [Meal { date: now / day, grams: result }]
+  claim @meals == old @meals + [Meal { date: now / 86_400, grams: result }]
 
-  // No meal takes her day's total past her allowance.
-  claim result == 0 or total_on(@meals, now / day) <= @allowance
+  // No meal is too large, or takes her day's total past her allowance.
+  claim result <= 4_000 and @allowance == old @allowance
+  claim result == 0 or total_on(@meals, now / 86_400) <= @allowance
 
   // Nor is she kept short: from 16:00 she gets all that's left, or else a full portion.
-  claim if now % day >= 16 * hour {
-    result == max_portion or total_on(@meals, now / day) >= @allowance
+  claim if now % 86_400 >= 16 * 3_600 {
+    result == 4_000 or total_on(@meals, now / 86_400) >= @allowance
   }
 
   eaten = @eaten_today(now)

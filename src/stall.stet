@@ -38,7 +38,7 @@ pub type Stall {
   // A marked visit stays marked until the rinse begins.
   claim every pub method {
     if old @phase is :milking(visit) and visit.was_held {
-      (@phase is :milking(later) and later.was_held) or @phase == :rinsing(rinse_seconds)
+      (@phase is :milking(later) and later.was_held) or @phase == :rinsing(180)
     }
   }
 
@@ -50,13 +50,14 @@ pub type Stall {
   }
 
   // **Rinsing.** Milk that goes anywhere else starts a rinse, and nothing cuts a rinse short.
+  // Claims spell out the numbers in NOTES.md, so that a slip in a constant breaks them.
   claim every pub method {
     if @totals.drain != old @totals.drain or @totals.bucket != old @totals.bucket {
-      @phase == :rinsing(rinse_seconds)
+      @phase == :rinsing(180)
     }
   }
-  claim every pub method {
-    if old @phase is :rinsing(left) and left > 1 { @phase is :rinsing(later) and later >= left - 1 }
+  claim every pub method except [tick] {
+    if old @phase is :rinsing(_) { @phase == old @phase }
   }
 
 spec fn is_held(cows: Map<CowId, Cow>, id: CowId) -> Bool {
@@ -110,8 +111,14 @@ pub fn Stall.tick(edit self, signals: [Signal; 4], now: Time, edit events: List<
       and is_delivered(milking, old @totals, @totals)
       and (milking.destination is :tank)
         == (not visit.was_held and milking.findings.all(finding => finding is none))
+      and @phase == (if milking.destination is :tank { :idle } else { :rinsing(180) })
   } else {
     @totals == old @totals
+  }
+
+  // A rinse counts down by one second, and then the stall is free.
+  claim if old @phase is :rinsing(left) {
+    @phase == if left > 1 { :rinsing(left - 1) } else { :idle }
   }
 
   match @phase {
