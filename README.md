@@ -86,7 +86,7 @@ panic.
 - **Rinsing.** Diverted milk starts a rinse of 180 seconds, and no cow comes in until that has
   counted down.
 - **Feed.** No portion takes a cow's total for the calendar day past her allowance at that moment.
-  That the reported feed is that portion is only tested.
+  Only an admission feeds a cow, and the feed that it reports is exactly what she gets.
 - **Admission.** A cow is admitted exactly when she isn't blocked, and she's incompletely milked,
   overdue, or at both her minimum interval and her minimum yield. A milking is complete only if all
   four cups are `done`. Working out her elapsed time and expected yield is only tested.

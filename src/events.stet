@@ -24,6 +24,10 @@ pub data Milking {
   destination: Destination,
 }
 
+pub spec fn Event.feed_for(self, id: CowId) -> Int {
+  if self is :admitted(cow, _, _, feed) and cow == id { feed } else { 0 }
+}
+
 pub fn yes_or_no(is_true: Bool) -> Str {
   if is_true { "yes" } else { "no" }
 }

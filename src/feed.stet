@@ -10,19 +10,19 @@ const max_portion = 4_000
 // last visit of the day can finish it.
 const head_start = 8 * hour
 
-data Meal { date: Int, grams: Grams }
+pub data Meal { date: Int, grams: Grams }
 
 pub type Ration {
   pub readonly allowance: Allowance = 6_000,
   date: Int = 0,  // The day of her last meal, counted from 0.
   eaten: Grams = 0,
-  meals: ProofOnly<List<Meal>> = proof_only([]),  // Every meal that she has ever had.
+  pub readonly meals: ProofOnly<List<Meal>> = proof_only([]),  // Every meal that she has ever had.
 }
   claim every meal in @meals { meal.date <= @date }
   claim @eaten == total_on(@meals, @date)
   claim every method except [serve] { @meals == old @meals }
 
-spec fn total_on(meals: [Meal], date: Int) -> Int {
+pub spec fn total_on(meals: [Meal], date: Int) -> Int {
   meals.sum(meal => if meal.date == date { meal.grams } else { 0 })
 }
 
@@ -32,6 +32,8 @@ pub fn Ration.new() -> Ration { Ration {} }
 pub fn Ration.set_allowance(edit self, allowance: Allowance) { @allowance = allowance }
 
 pub fn Ration.eaten_today(self, now: Time) -> Grams {
+  claim if now / 86_400 >= @date { result == total_on(@meals, now / 86_400) }
+
   if now / day == @date { @eaten } else { 0 }
 }
 

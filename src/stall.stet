@@ -3,6 +3,7 @@ import ./cluster { Cluster }
 import ./cow { Cow, Setting }
 import ./cup { Signal }
 import ./events { Event, Milking }
+import ./feed { total_on }
 import ./routing { Totals }
 import ./units { CowId, map_quarters, minute, Quarter, Seconds, Time }
 
@@ -60,6 +61,22 @@ pub type Stall {
     if old @phase is :rinsing(_) { @phase == old @phase }
   }
 
+  // **Feed.** A cow is only fed as she's greeted, and only `apply` changes her allowance.
+  claim every pub method except [greet] {
+    every id: CowId, date: Int { eaten_on(@cows, id, date) == eaten_on(old @cows, id, date) }
+  }
+  claim every pub method except [apply] {
+    every id: CowId { allowance_of(@cows, id) == allowance_of(old @cows, id) }
+  }
+
+spec fn eaten_on(cows: Map<CowId, Cow>, id: CowId, date: Int) -> Int {
+  if cows.get(id) is some(cow) { total_on(cow.ration.meals, date) } else { 0 }
+}
+
+spec fn allowance_of(cows: Map<CowId, Cow>, id: CowId) -> Int {
+  if cows.get(id) is some(cow) { cow.ration.allowance } else { 0 }
+}
+
 spec fn is_held(cows: Map<CowId, Cow>, id: CowId) -> Bool {
   cows.get(id) is some(cow) and cow.is_on_hold
 }
@@ -86,6 +103,26 @@ pub fn Stall.greet(edit self, id: CowId, now: Time, edit events: List<Event>) {
   // She's milked exactly when her own record says that she should be.
   claim (@phase is :milking(visit) and visit.cow == id)
     == ((old @cows).get(id) is some(cow) and cow.standing(now).verdict().admits)
+
+  // One event says which it was. An admission's feed keeps her within the day's allowance.
+  claim events.size == (old events).size + 1 and (old events).is_prefix_of(events)
+  claim match events.last() {
+    some(:admitted(cow, _, _, feed)) => cow == id
+      and @phase is :milking(_)
+      and (feed == 0 or eaten_on(@cows, id, now / 86_400) <= allowance_of(@cows, id))
+    some(:released(cow, _)) => cow == id and @phase is :releasing(_)
+    else => false
+  }
+
+  // The feed that's reported is all that anybody gets.
+  claim every other: CowId, date: Int {
+    eaten_on(@cows, other, date) - eaten_on(old @cows, other, date)
+      == if date == now / 86_400 and events.last() is some(event) {
+        event.feed_for(other)
+      } else {
+        0
+      }
+  }
 
   edit cow = @cows.get(id) else panic("the cow isn't in the herd")
   standing = cow.standing(now)
