@@ -82,7 +82,10 @@ panic.
 - **Holds.** The tank gets milk only as a milking ends, and never if the cow was on hold at any
   moment of her visit. Nothing that the robot does by itself lifts a hold.
 - **Destinations.** Each destination gains exactly the yield that's reported for it. Milk goes to
-  the tank exactly when there was no hold and nothing unusual was found. Finding it is only tested.
+  the tank exactly when there was no hold and nothing unusual was found.
+- **Unusual milk.** A quarter is reported exactly when, in some second of that visit in which its
+  milk flowed, its own cup's sensors saw blood or a conductivity 15% or more over its normal. That
+  normal is never moved by unusual milk.
 - **Rinsing.** Diverted milk starts a rinse of 180 seconds, and no cow comes in until that has
   counted down.
 - **Feed.** No portion takes a cow's total for the calendar day past her allowance at that moment.

@@ -16,6 +16,8 @@ pub fn Cluster.grams(self) -> Grams { @cups.sum(cup => cup.grams) }
 
 // Takes in one second, and returns what went wrong with each cup.
 pub fn Cluster.sense(edit self, signals: [Signal; 4]) -> [Mishap?; 4] {
+  claim every i in 0..4 { @cups[i].samples == (old @cups[i]).samples_after(signals[i]) }
+
   // While a cup is milking, what happens to it depends on its own signal alone.
   claim every i in 0..4 {
     if old @cups[i].state is :on { @cups[i] == after_sensing(old @cups[i], signals[i]) }

@@ -21,8 +21,9 @@ pub type Cow {
   emptied_at: Time,  // When her last complete milking began.
   pub readonly ration: Ration = Ration(),
   forecasts: [Forecast; 4],
-  baselines: [Baseline; 4],
+  pub readonly baselines: [Baseline; 4],
 }
+  claim every method except [record_milking] { @baselines == old @baselines }
 
 pub fn Cow.new(history: [QuarterHistory; 4], emptied_at: Time) -> Cow {
   Cow {
@@ -56,6 +57,8 @@ pub fn Cow.feed(edit self, now: Time) -> Grams { @ration.serve(now) }
 
 // Returns what's unusual about each quarter's milk.
 pub fn Cow.findings(self, cluster: Cluster) -> [Finding?; 4] {
+  claim every i in 0..4 { @baselines[i].is_right(result[i], cluster.cups[i].samples) }
+
   var findings: [Finding?; 4] = [none; 4]
   for i, cup in cluster.cups { findings[i] = @baselines[i].judge(cup) }
   findings
@@ -66,6 +69,11 @@ pub fn Cow.record_milking(edit self, began_at: Time, cluster: Cluster) {
   // She counts as milked only if all four quarters were emptied.
   claim @is_incomplete == cluster.cups.any(cup => cup.state is not :done)
   claim @emptied_at == if @is_incomplete { old @emptied_at } else { began_at }
+
+  // A quarter's normal isn't moved by unusual milk.
+  claim every i in 0..4 {
+    if (old @baselines[i]).judge(cluster.cups[i]) is not none { @baselines[i] == old @baselines[i] }
+  }
 
   for i, cup in cluster.cups {
     @forecasts[i].record(began_at, cup.grams, cup.state is :done)

@@ -40,12 +40,28 @@ pub type Cup {
   pub readonly grams: Grams = 0,
   pub readonly peak_conductivity: Conductivity? = none,
   pub readonly saw_blood: Bool = false,
-  pub readonly seconds: Seconds = 0,      // How long it has been attaching, or on.
+  pub readonly seconds: Seconds = 0,  // How long it has been attaching, or on.
   pub readonly low_seconds: Seconds = 0,  // How long the flow has been low without a break.
+  pub readonly samples: ProofOnly<List<Sample>> = proof_only([]),  // One for each second on.
 }
+  // Its readings sum up every second in which milk flowed, even before a kick.
+  claim @grams == @samples.sum(sample => sample.grams)
+  claim @saw_blood == @samples.any(sample => sample.grams > 0 and sample.has_blood)
+  claim every sample in @samples {
+    sample.grams == 0 or (@peak_conductivity is some(peak) and sample.conductivity <= peak)
+  }
+  claim if @peak_conductivity is some(peak) {
+    @samples.any(sample => sample.grams > 0 and sample.conductivity == peak)
+  }
+
   // It gets three attempts, and is on for 15 minutes at most.
   claim @attempts <= 3 and (@state is not :waiting or @attempts < 3)
   claim @state is not :on or @seconds < 900
+
+// What its samples should be one second later.
+pub spec fn Cup.samples_after(self, signal: Signal) -> [Sample] {
+  if @state is :on and signal is :milk(sample) { @samples + [sample] } else { @samples }
+}
 
 pub fn Cup.new() -> Cup { Cup {} }
 
@@ -67,6 +83,8 @@ pub fn Cup.begin_attaching(edit self) {
 
 // Takes in one second.
 pub fn Cup.sense(edit self, signal: Signal) -> Mishap? {
+  claim @samples == (old self).samples_after(signal)
+
   // A cup is done exactly when its flow has been low for long enough, and it counts all its milk.
   claim if old @state is :on and signal is :milk(sample) {
     @grams == old @grams + sample.grams
@@ -110,6 +128,7 @@ fn Cup.retry(edit self, mishap: Mishap) -> Mishap {
 }
 
 fn Cup.draw(edit self, sample: Sample) {
+  @samples = proof_only(@samples + [sample])
   if sample.grams > 0 {
     @grams += sample.grams
     @peak_conductivity = max(@peak_conductivity else 0, sample.conductivity)

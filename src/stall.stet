@@ -61,6 +61,13 @@ pub type Stall {
     if old @phase is :rinsing(_) { @phase == old @phase }
   }
 
+  // **Visits.** Only the passing of time changes the cups, or ends a milking.
+  claim every pub method except [tick] {
+    if old @phase is :milking(visit) {
+      @phase is :milking(later) and identical(later, Visit { ..visit, was_held: later.was_held })
+    }
+  }
+
   // **Feed.** A cow is only fed as she's greeted, and only `apply` changes her allowance.
   claim every pub method except [greet] {
     every id: CowId, date: Int { eaten_on(@cows, id, date) == eaten_on(old @cows, id, date) }
@@ -103,6 +110,13 @@ pub fn Stall.greet(edit self, id: CowId, now: Time, edit events: List<Event>) {
   // She's milked exactly when her own record says that she should be.
   claim (@phase is :milking(visit) and visit.cow == id)
     == ((old @cows).get(id) is some(cow) and cow.standing(now).verdict().admits)
+
+  // Her visit starts now, with empty cups, and is only marked if she's on hold.
+  claim if @phase is :milking(visit) {
+    visit.began_at == now
+      and visit.was_held == is_held(@cows, id)
+      and visit.cluster.cups.all(cup => cup.samples.is_empty())
+  }
 
   // One event says which it was. An admission's feed keeps her within the day's allowance.
   claim events.size == (old events).size + 1 and (old events).is_prefix_of(events)
@@ -151,6 +165,23 @@ pub fn Stall.tick(edit self, signals: [Signal; 4], now: Time, edit events: List<
       and @phase == (if milking.destination is :tank { :idle } else { :rinsing(180) })
   } else {
     @totals == old @totals
+  }
+
+  // Each cup takes in its own signal. The report has what all of a cup's samples come to.
+  claim if old @phase is :milking(visit) {
+    if @phase is :milking(later) {
+      later.cow == visit.cow and every i in 0..4 {
+        later.cluster.cups[i].samples == visit.cluster.cups[i].samples_after(signals[i])
+      }
+    } else {
+      events.last() is some(:milked(milking))
+        and (old @cows).get(visit.cow) is some(cow)
+        and every i in 0..4 {
+          samples = visit.cluster.cups[i].samples_after(signals[i])
+          milking.yields[i] == samples.sum(sample => sample.grams)
+            and cow.baselines[i].is_right(milking.findings[i], samples)
+        }
+    }
   }
 
   // A rinse counts down by one second, and then the stall is free.

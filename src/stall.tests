@@ -92,7 +92,7 @@ test "a held cow's milk goes down the drain, and the line is rinsed before the n
   rig.stall.apply(daisy, :hold(true))
   rig.greet(daisy)
   rig.wait(150 + 179)
-  expect rig.stall.phase == :rinsing(1)
+  expect rig.stall.phase is :rinsing(1)
   lines = rig.finish().last_items(2)
   expect lines[0].ends_with(" to=drain") and lines[1] == "event=rinsed"
 
