@@ -35,8 +35,12 @@
   which makes the milking incomplete.
 - Milk is unusual if any second of any quarter's flow has blood, or a conductivity 15% or more over
   that quarter's own normal. The whole milking then goes to the bucket, or to the drain if she's held.
-- A quarter's normal conductivity follows its normal milk only, and its expected yield is learned
-  only between two milkings that emptied it.
+- A quarter's normal conductivity follows its normal milk only: each such milking moves it an eighth
+  of the way to that milking's highest reading.
+- A quarter is expected to fill at a steady daily rate from the start of its last milking, on top of
+  what an unfinished cup left, up to one day's milk.
+- That rate is learned only between two milkings that emptied the quarter and began 4 to 24 hours
+  apart. It then moves a quarter of the way to the rate that was measured.
 - A rinse takes 3 minutes, and a released cow takes 20 seconds to walk through.
 - Cows who wander up in the same second join the queue lowest number first, and ahead of any cow
   who is fetched in that second.

@@ -92,7 +92,11 @@ panic.
   Only an admission feeds a cow, and the feed that it reports is exactly what she gets.
 - **Admission.** A cow is admitted exactly when she isn't blocked, and she's incompletely milked,
   overdue, or at both her minimum interval and her minimum yield. A milking is complete only if all
-  four cups are `done`. Working out her elapsed time and expected yield is only tested.
+  four cups are `done`. A release gives the true reason.
+- **Elapsed time and expected yield.** Her time counts from the start of her last complete milking.
+  Her expected yield is the sum of her quarters', each of which fills steadily up to a day's milk,
+  keeps what a cup left behind, and learns its rate as NOTES.md says. Only the end of one of her own
+  milkings changes what these are worked out from, and it takes in the yields that are reported.
 - **Cups.** What happens to a cup that's milking depends on its own sensors alone. It's `done`
   exactly when its flow has stayed low for ten seconds, and isn't taken off a flowing teat before
   its time limit.

@@ -37,6 +37,14 @@ pub fn Standing.verdict(self) -> Verdict {
   spec is_due = @elapsed >= @permission.min_interval and @expected_yield >= @permission.min_yield
   claim result.admits == (not @is_blocked and (is_due or @is_incomplete or @is_overdue()))
 
+  // A release gives the true reason.
+  claim match result {
+    :blocked => @is_blocked
+    :too_soon => not @is_blocked and @elapsed < @permission.min_interval
+    :low_yield => not @is_blocked and @elapsed >= @permission.min_interval and not is_due
+    :due | :incomplete | :overdue => true
+  }
+
   // A cow who has been emptied gets her rest, and fetching an overdue cow is never in vain.
   claim if not @is_incomplete and @elapsed < @permission.min_interval { not result.admits }
   claim if @is_overdue() { result.admits }

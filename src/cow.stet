@@ -18,12 +18,20 @@ pub type Cow {
   is_blocked: Bool = false,
   pub readonly is_on_hold: Bool = false,
   pub readonly is_incomplete: Bool = false,
-  emptied_at: Time,  // When her last complete milking began.
+  pub readonly emptied_at: Time,  // When her last complete milking began.
   pub readonly ration: Ration = Ration(),
-  forecasts: [Forecast; 4],
+  pub readonly forecasts: [Forecast; 4],
   pub readonly baselines: [Baseline; 4],
 }
-  claim every method except [record_milking] { @baselines == old @baselines }
+  claim every method except [record_milking] { @has_same_past(old self) }
+
+// Whether two records hold the same about her milkings.
+pub spec fn Cow.has_same_past(self, other: Cow) -> Bool {
+  @is_incomplete == other.is_incomplete
+    and @emptied_at == other.emptied_at
+    and @forecasts == other.forecasts
+    and @baselines == other.baselines
+}
 
 pub fn Cow.new(history: [QuarterHistory; 4], emptied_at: Time) -> Cow {
   Cow {
@@ -43,6 +51,9 @@ pub fn Cow.apply(edit self, setting: Setting) {
 }
 
 pub fn Cow.standing(self, now: Time) -> Standing {
+  claim result.elapsed == now - @emptied_at and result.is_incomplete == @is_incomplete
+  claim result.expected_yield == @forecasts.sum(forecast => forecast.milk_at(now))
+
   Standing {
     permission: @permission,
     is_blocked: @is_blocked,
@@ -69,6 +80,11 @@ pub fn Cow.record_milking(edit self, began_at: Time, cluster: Cluster) {
   // She counts as milked only if all four quarters were emptied.
   claim @is_incomplete == cluster.cups.any(cup => cup.state is not :done)
   claim @emptied_at == if @is_incomplete { old @emptied_at } else { began_at }
+
+  // Each quarter's forecast follows its own cup.
+  claim every i, cup in cluster.cups {
+    @forecasts[i].follows(old @forecasts[i], began_at, cup.grams, cup.state is :done)
+  }
 
   // A quarter's normal isn't moved by unusual milk.
   claim every i in 0..4 {

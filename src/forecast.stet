@@ -5,23 +5,56 @@ import ./units { day, Grams, hour, Time }
 const min_learning_interval = 4 * hour
 
 pub type Forecast {
-  daily_yield: Grams,
-  milked_at: Time,
-  left_behind: Grams? = none,  // What an unfinished milking is thought to have left.
+  pub readonly daily_yield: Grams,
+  pub readonly milked_at: Time,
+  pub readonly left_behind: Grams? = none,  // What an unfinished milking is thought to have left.
 }
 
 pub fn Forecast.new(daily_yield: Grams, milked_at: Time) -> Forecast {
   Forecast { daily_yield, milked_at }
 }
 
+pub spec fn Forecast.milk_at(self, now: Int) -> Int {
+  made = @daily_yield * (now - @milked_at) / 86_400
+  min(made + (@left_behind else 0), @daily_yield)
+}
+
+// Whether this is an earlier forecast, once it has taken in a milking that began at `now`.
+pub spec fn Forecast.follows(
+  self,
+  earlier: Forecast,
+  now: Int,
+  grams: Int,
+  was_emptied: Bool,
+) -> Bool {
+  interval = now - earlier.milked_at
+  is_learning = was_emptied and earlier.left_behind is none and 4 * 3_600 <= interval <= 86_400
+  rate = if is_learning { grams * 86_400 / interval } else { earlier.daily_yield }
+  @milked_at == now
+    and @daily_yield == (3 * earlier.daily_yield + rate) / 4
+    and (@left_behind is none) == was_emptied
+    and (was_emptied or @left_behind == max(earlier.milk_at(now) - grams, 0))
+}
+
 // A quarter fills at a steady rate, and is full when it holds a day's milk.
 pub fn Forecast.expected(self, now: Time) -> Grams {
+  claim result == @milk_at(now)
+
+  // A cow who waits is never thought to have less, and after a day she's thought to be full.
+  claim every later: Time { later < now or result <= @milk_at(later) }
+  claim result <= @daily_yield and (now - @milked_at < 86_400 or result == @daily_yield)
+
   min((@left_behind else 0) + @daily_yield * (now - @milked_at) / day, @daily_yield)
 }
 
 // Takes in a milking that began at `now`. The rate is only learned between two that emptied the
 // quarter, so a failed cup doesn't make a cow look dry.
 pub fn Forecast.record(edit self, now: Time, grams: Grams, was_emptied: Bool) {
+  claim @follows(old self, now, grams, was_emptied)
+
+  // Milk that the robot failed to take is still expected, and none that it took.
+  claim @milk_at(now) == if was_emptied { 0 } else { max((old self).milk_at(now) - grams, 0) }
+
   interval = now - @milked_at
   if was_emptied and @left_behind is none and min_learning_interval <= interval <= day {
     @daily_yield = (3 * @daily_yield + grams * day / interval) / 4

@@ -68,6 +68,14 @@ pub type Stall {
     }
   }
 
+  // What's known of a cow's milkings only changes as one of hers ends.
+  claim every pub method {
+    every id, cow in old @cows {
+      (@cows.get(id) is some(later) and later.has_same_past(cow))
+        or (old @phase is :milking(visit) and visit.cow == id and @phase is not :milking(_))
+    }
+  }
+
   // **Feed.** A cow is only fed as she's greeted, and only `apply` changes her allowance.
   claim every pub method except [greet] {
     every id: CowId, date: Int { eaten_on(@cows, id, date) == eaten_on(old @cows, id, date) }
@@ -128,6 +136,14 @@ pub fn Stall.greet(edit self, id: CowId, now: Time, edit events: List<Event>) {
     else => false
   }
 
+  // It gives her own verdict and expected yield.
+  claim (old @cows).get(id) is some(cow) and match events.last() {
+    some(:admitted(_, verdict, expected, _)) =>
+      verdict == cow.standing(now).verdict() and expected == cow.standing(now).expected_yield
+    some(:released(_, verdict)) => verdict == cow.standing(now).verdict()
+    else => false
+  }
+
   // The feed that's reported is all that anybody gets.
   claim every other: CowId, date: Int {
     eaten_on(@cows, other, date) - eaten_on(old @cows, other, date)
@@ -170,7 +186,7 @@ pub fn Stall.tick(edit self, signals: [Signal; 4], now: Time, edit events: List<
   // Each cup takes in its own signal. The report has what all of a cup's samples come to.
   claim if old @phase is :milking(visit) {
     if @phase is :milking(later) {
-      later.cow == visit.cow and every i in 0..4 {
+      later.cow == visit.cow and later.began_at == visit.began_at and every i in 0..4 {
         later.cluster.cups[i].samples == visit.cluster.cups[i].samples_after(signals[i])
       }
     } else {
@@ -182,6 +198,14 @@ pub fn Stall.tick(edit self, signals: [Signal; 4], now: Time, edit events: List<
             and cow.baselines[i].is_right(milking.findings[i], samples)
         }
     }
+  }
+
+  // Her record takes in the milking that's reported, as of the moment that she came in.
+  claim if old @phase is :milking(visit) and @phase is not :milking(_) {
+    events.last() is some(:milked(milking))
+      and (old @cows).get(visit.cow) is some(before)
+      and @cows.get(visit.cow) is some(after)
+      and is_recorded(milking, visit.began_at, before, after)
   }
 
   // A rinse counts down by one second, and then the stall is free.
@@ -219,6 +243,20 @@ spec fn is_delivered(milking: Milking, before: Totals, after: Totals) -> Bool {
   after.tank == before.tank + (if to is :tank { grams } else { 0 })
     and after.drain == before.drain + (if to is :drain { grams } else { 0 })
     and after.bucket == before.bucket + (if to is :bucket { grams } else { 0 })
+}
+
+spec fn is_recorded(milking: Milking, began_at: Time, before: Cow, after: Cow) -> Bool {
+  after.is_incomplete == not milking.is_complete
+    and after.emptied_at == (if milking.is_complete { began_at } else { before.emptied_at })
+    and milking.is_complete == after.forecasts.all(forecast => forecast.left_behind is none)
+    and every i, forecast in after.forecasts {
+      forecast.follows(
+        before.forecasts[i],
+        began_at,
+        milking.yields[i],
+        forecast.left_behind is none,
+      )
+    }
 }
 
 // Returns the cluster one second later, and reports what happened to its cups.
