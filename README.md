@@ -80,7 +80,9 @@ such cow, or no such event yet). The server closes the connection after `unknown
 These are about the robot's own logic and the queue at its gate, for every input on which it doesn't
 panic.
 - **Holds.** The tank gets milk only as a milking ends, and never if the cow was on hold at any
-  moment of her visit. Nothing that the robot does by itself lifts a hold.
+  moment of her visit. A line that says `HOLD` and the number of a cow in the herd puts her on hold
+  in the stall before it's confirmed. No other request, and nothing that the robot does by itself,
+  lifts a hold but her own `UNHOLD`. That the change is then shared with other clients is only tested.
 - **Destinations.** Each destination gains exactly the yield that's reported for it. Milk goes to
   the tank exactly when there was no hold and nothing unusual was found.
 - **Unusual milk.** A quarter is reported exactly when, in some second of that visit in which its
@@ -106,7 +108,7 @@ panic.
   the same second is only tested.
 
 The rest is only tested: the protocol, the animals, the clock, the arm, overdue alerts, that a seed
-repeats its run, and that each request reaches the right rule. src/farm.tests audits long random
+repeats its run, and that the other requests reach the right rule. src/farm.tests audits long random
 runs from the replies alone, and src/herd.tests compares the queue with a plain list.
 
 ## The code

@@ -1,10 +1,24 @@
 // The requests that change the farm.
 import ./farm { Farm }
 import ./protocol { Command, Rejection }
+import ./stall { is_held }
 import ./units { CowId }
 
 // Returns the reply.
 pub fn run(edit farm: Farm, command: Command) -> Text {
+  // A setting for a cow of the herd is never refused.
+  claim if command is :set(id, _) { succeeds == (old farm).stall.cows.has(id) }
+
+  // A hold reaches the stall, and no other command begins or ends one.
+  claim every id: CowId {
+    is_held(farm.stall.cows, id)
+      == if succeeds and command is :set(named, :hold(is_on)) and named == id {
+        is_on
+      } else {
+        is_held((old farm).stall.cows, id)
+      }
+  }
+
   match command {
     :set(id, setting) => {
       check_in_herd(farm, id)

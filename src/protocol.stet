@@ -24,7 +24,24 @@ pub type Command =
   | fetch(CowId)
   | set_health(CowId, Quarter, Health)
 
+// Whether a line is just this word and this cow's number.
+pub spec fn says(line: [u8], word: Str, id: CowId) -> Bool {
+  line.utf8() is some(text)
+    and text.word_list() is [first, second]
+    and first == word
+    and second.parse_digits(10) == Int(id)
+}
+
 pub fn parse(line: [u8]) -> Request {
+  // HOLD and UNHOLD are always understood, and no other line is taken for one of them.
+  claim every id: CowId {
+    says(line, "HOLD", id) == (succeeds and result == :command(:set(id, :hold(true))))
+  }
+
+  claim every id: CowId {
+    says(line, "UNHOLD", id) == (succeeds and result == :command(:set(id, :hold(false))))
+  }
+
   text = line.utf8() else fail Rejection.unknown
   match text.words().list()[..] {
     ["COW", cow] => :query(:cow(parse_cow(cow)))

@@ -92,7 +92,7 @@ spec fn allowance_of(cows: Map<CowId, Cow>, id: CowId) -> Int {
   if cows.get(id) is some(cow) { cow.ration.allowance } else { 0 }
 }
 
-spec fn is_held(cows: Map<CowId, Cow>, id: CowId) -> Bool {
+pub spec fn is_held(cows: Map<CowId, Cow>, id: CowId) -> Bool {
   cows.get(id) is some(cow) and cow.is_on_hold
 }
 

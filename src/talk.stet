@@ -5,8 +5,10 @@ import tasks
 import server/listener
 import ./commands
 import ./farm { Shared }
-import ./protocol
+import ./protocol { says }
 import ./queries
+import ./stall { is_held }
+import ./units { CowId }
 
 const max_line_size = 256
 
@@ -18,6 +20,11 @@ pub const options: listener.Options = listener.Options {
 }
 
 pub fn handle_connection(edit connection: listener.Connection) {
+  // Each line is run just as it was read, before a reply is sent or another line is read.
+  claim before respond(line) { last listener.Connection.read_line returned line }
+  claim before listener.Connection.send { has_run_every_line() }
+  claim before listener.Connection.read_line { has_run_every_line() }
+
   loop {
     connection.mark_idle()  // A shutdown doesn't wait for a connection that is between requests.
     line = connection.read_line(max_line_size)
@@ -31,7 +38,21 @@ pub fn handle_connection(edit connection: listener.Connection) {
   }
 }
 
+spec fn has_run_every_line() -> Bool {
+  after listener.Connection.read_line returned _ { respond called }
+}
+
 fn respond(line: [u8]) -> Text {
+  // A HOLD is only confirmed once it has been run on the farm, and has left her on hold.
+  claim every id: CowId {
+    if says(line, "HOLD", id) and succeeds {
+      any commands.run(farm, _) returned _ { is_held(farm.stall.cows, id) }
+    }
+  }
+
+  // The only command that's run is the one on the line.
+  claim before commands.run(_, command) { protocol.parse(line) returns :command(command) }
+
   match protocol.parse(line) {
     :query(query) => shared_state.read(Shared, farm => queries.run(farm, query))
     :command(command) => shared_state.change(Shared, (farm, _) => commands.run(edit farm, command))
