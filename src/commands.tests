@@ -146,6 +146,40 @@ test "a quarter's trouble diverts every milking that has any of its milk, until 
   expect number(cured, "lr") > 0 and cured.ends_with(" hold=no unusual=no to=tank")
 }
 
+// A trouble only comes by chance as she's admitted, so those that are set after that are all she
+// has.
+test "each mix of troubles in her four quarters is reported exactly, one milking after another" {
+  var farm = Farm(1, each(1, 2))
+  send_all(edit farm, ["PERMIT 1 0 0 0"])
+  teats = ["lf", "rf", "lr", "rr"]
+  for mix in 0..256 {
+    healths =
+      List.filled_by(4, i => ["healthy", "mastitis", "bleeding", "awkward"][(mix >> (2 * i)) % 4])
+    send_all(edit farm, ["FETCH 1", "ADVANCE 1"])
+    expect farm.stall.phase is :milking(_)
+    for i, teat in teats { send_all(edit farm, ["HEALTH 1 {teat} {healths[i]}"]) }
+
+    report = next_milking(edit farm)
+    var findings = List<Text>()
+    for i, teat in teats {
+      if number(report, teat) == 0 { continue }
+      if healths[i] == "mastitis" { findings.push("{teat}:conductivity") }
+      if healths[i] == "bleeding" { findings.push("{teat}:blood") }
+    }
+
+    expect report.ends_with(
+      if findings.is_empty() {
+        " unusual=no to=tank"
+      } else {
+        " unusual={findings.join(",")} to=bucket"
+      }
+    )
+    send_all(edit farm, ["ADVANCE 600"])
+  }
+
+  expect farm.stall.totals.tank > 0 and farm.stall.totals.bucket > 0
+}
+
 test "an awkward teat is never milked" {
   var farm = Farm(1, 1)
   send_all(edit farm, ["HEALTH 1 rf awkward"])

@@ -3,6 +3,8 @@
 import random { Rng }
 import ./helpers { events_after, field, number, send, send_all }
 
+const teats: [Str; 4] = ["lf", "rf", "lr", "rr"]
+
 // What the requests and the events imply about one cow.
 type Record {
   emptied_at: Int,
@@ -14,14 +16,14 @@ type Record {
   is_blocked: Bool = false,
   is_held: Bool = false,
   is_incomplete: Bool = false,
-  is_sick: Bool = false,  // In her left front quarter.
+  healths: List<Text> = List.filled(4, "healthy"),  // A healthy one may get a trouble by chance.
 }
 
 type OpenVisit {
   cow: Int,
   began_at: Int,
   was_held: Bool,
-  was_always_sick: Bool,
+  healths: List<List<Text>>,  // Each that a quarter has been given during the visit.
   cups: List<Text> = [],
 }
 
@@ -31,6 +33,7 @@ type Auditor {
   dirty_since: Int? = none,
   delivered: Map<Text, Int> = Map(),
   seen: Int = 0,
+  met: Set<Text> = Set(),  // The cases that have been checked, so that none goes untried.
 }
 
 fn Auditor.new(edit farm: Farm) -> Auditor {
@@ -78,7 +81,7 @@ fn Auditor.check_admission(edit self, line: Str) {
     cow,
     began_at: time,
     was_held: record.is_held,
-    was_always_sick: record.is_sick,
+    healths: record.healths.map(health => [health]),
   }
 }
 
@@ -109,7 +112,7 @@ fn Auditor.check_milking(edit self, line: Str) {
   expect grams == visit.cups.sum(cup => number(cup, "yield"))
 
   is_unusual = field(line, "unusual") != "no"
-  if visit.was_always_sick and number(line, "lf") > 0 { expect is_unusual }
+  for i, teat in teats { @check_finding(line, teat, visit.healths[i]) }
   expect to == if visit.was_held { "drain" } else if is_unusual { "bucket" } else { "tank" }
   @delivered.get_or_insert(to, 0) += grams
   if to != "tank" { @dirty_since = number(line, "time") }
@@ -118,6 +121,19 @@ fn Auditor.check_milking(edit self, line: Str) {
   record.is_incomplete = visit.cups.any(cup => field(cup, "result") != "done")
   expect (field(line, "complete") == "no") == record.is_incomplete
   if not record.is_incomplete { record.emptied_at = visit.began_at }
+}
+
+fn Auditor.check_finding(edit self, line: Str, teat: Str, healths: [Text]) {
+  unusual = field(line, "unusual")
+  finding = unusual.split(',').first_where(part => part.starts_with(teat)) else "none"
+  if number(line, teat) == 0 {
+    expect finding == "none"
+  } else if healths.all(health => health is "mastitis" | "bleeding") {
+    expect healths.any(
+      health => finding == "{teat}:{if health == "bleeding" { "blood" } else { "conductivity" }}"
+    )
+    @met.add(finding)
+  }
 }
 
 // Sends a random request about one cow, and notes what it means.
@@ -144,9 +160,16 @@ fn Auditor.meddle(edit self, edit farm: Farm, edit rng: Rng) {
       "FEED {cow} {record.allowance}"
     }
     4 => {
-      health = ["healthy", "healthy", "healthy", "awkward", "mastitis", "bleeding"][rng.below(6)]
-      record.is_sick = health is "mastitis" | "bleeding"
-      "HEALTH {cow} lf {health}"
+      // Most are cures, or she would seldom have four healthy quarters.
+      health = if rng.chance(0.2) {
+        ["awkward", "mastitis", "bleeding"][rng.below(3)]
+      } else {
+        "healthy"
+      }
+
+      quarter = rng.below(4)
+      record.healths[quarter] = health
+      "HEALTH {cow} {teats[quarter]} {health}"
     }
     else => "FETCH {cow}"
   }
@@ -154,7 +177,7 @@ fn Auditor.meddle(edit self, edit farm: Farm, edit rng: Rng) {
   send_all(edit farm, [request])
   if edit @visit is some(visit) and visit.cow == cow {
     visit.was_held = visit.was_held or record.is_held
-    visit.was_always_sick = visit.was_always_sick and record.is_sick
+    for i, health in record.healths { visit.healths[i].push_unique(health) }
   }
 }
 
@@ -177,7 +200,12 @@ test "the rules hold for a small herd whose settings change all the time" {
 
 test "the rules hold for any seed" (seed: Int) { _ = audit(2, seed, 40) }
 
-test "the rules hold for a herd that keeps the stall busy" { _ = audit(120, 1, 1_500) }
+test "the rules hold for a herd that keeps the stall busy" {
+  auditor = audit(120, 1, 1_500)
+  for teat in teats {
+    expect auditor.met.has("{teat}:blood") and auditor.met.has("{teat}:conductivity")
+  }
+}
 
 test "the extremes of every number are either refused or safe to run with" {
   var farm = Farm(1, each(Int.min_value(), Int.max_value()))
