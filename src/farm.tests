@@ -1,13 +1,37 @@
-// An auditor who sees only what a client sees, and holds the whole farm to the rules in NOTES.md.
-// It uses none of the robot's code.
+// An auditor who holds the whole farm to the rules in NOTES.md. It sees what a client sees, and the
+// daily yields that the robot is given at the start. It uses none of the robot's code.
 import random { Rng }
 import ./helpers { events_after, field, number, send, send_all }
+import ./units { CowId }
 
 const teats: [Str; 4] = ["lf", "rf", "lr", "rr"]
+
+// The milk that one quarter should be thought to hold.
+type Estimate { per_day: Int, since: Int, left: Int = 0, was_emptied: Bool = true }
+
+fn Estimate.at(self, time: Int) -> Int {
+  min(@per_day, @left + (time - @since) * @per_day / 86_400)
+}
+
+fn Estimate.after_cup(self, began_at: Int, cup: Str) -> Estimate {
+  (grams, interval) = (number(cup, "yield"), began_at - @since)
+  if field(cup, "result") != "done" {
+    left = max(0, @at(began_at) - grams)
+    return Estimate { per_day: @per_day, since: began_at, left, was_emptied: false }
+  }
+
+  var per_day = @per_day
+  if @was_emptied and 14_400 <= interval <= 86_400 {
+    per_day += (grams * 86_400 / interval - per_day).floor_div(4)
+  }
+
+  Estimate { per_day, since: began_at }
+}
 
 // What the requests and the events imply about one cow.
 type Record {
   emptied_at: Int,
+  estimates: List<Estimate>,
   min_interval: Int = 21_600,
   min_yield: Int = 8_000,
   overdue_after: Int = 43_200,
@@ -17,6 +41,28 @@ type Record {
   is_held: Bool = false,
   is_incomplete: Bool = false,
   healths: List<Text> = List.filled(4, "healthy"),  // A healthy one may get a trouble by chance.
+}
+
+fn Record.expected(self, time: Int) -> Int { @estimates.sum(estimate => estimate.at(time)) }
+
+fn Record.is_overdue(self, time: Int) -> Bool {
+  not @is_blocked and time >= @emptied_at + @overdue_after
+}
+
+fn Record.verdict(self, time: Int) -> Str {
+  if @is_blocked { return "blocked" }
+  if @is_incomplete { return "incomplete" }
+  if @is_overdue(time) { return "overdue" }
+  if time < @emptied_at + @min_interval { return "too_soon" }
+  if @expected(time) >= @min_yield { "due" } else { "low_yield" }
+}
+
+fn Record.fed_on_day_of(self, time: Int) -> Int { @fed_by_date.get(time / 86_400) else 0 }
+
+fn Record.portion(self, time: Int) -> Int {
+  second = min(time % 86_400, 57_600)
+  available = @allowance * (57_600 + 2 * second) / (3 * 57_600)
+  (available - @fed_on_day_of(time)).clamp(0, 4_000)
 }
 
 type OpenVisit {
@@ -39,7 +85,10 @@ type Auditor {
 fn Auditor.new(edit farm: Farm) -> Auditor {
   var auditor = Auditor {}
   for line in send(edit farm, "HERD").lines()[1..] {
-    auditor.records[number(line, "cow")] = Record { emptied_at: -number(line, "elapsed") }
+    (cow, emptied_at) = (number(line, "cow"), -number(line, "elapsed"))
+    estimates = farm.herd.animals[CowId(cow)].history()
+      .map(quarter => Estimate { per_day: quarter.daily_yield, since: emptied_at })
+    auditor.records[cow] = Record { emptied_at, estimates }
   }
 
   auditor
@@ -65,6 +114,16 @@ fn Auditor.catch_up(edit self, edit farm: Farm) {
   }
 }
 
+fn Auditor.check_cow(self, edit farm: Farm, cow: Int) {
+  (record, time) = (@records[cow], number(send(edit farm, "STATUS"), "time"))
+  expect send(edit farm, "COW {cow}")
+    == "OK cow={cow} verdict={record.verdict(time)} elapsed={time - record.emptied_at}"
+      + " expected={record.expected(time)} incomplete={if record.is_incomplete { "yes" } else { "no" }}"
+      + " hold={if record.is_held { "yes" } else { "no" }} allowance={record.allowance}"
+      + " fed_today={record.fed_on_day_of(time)} min_interval={record.min_interval}"
+      + " min_yield={record.min_yield} overdue_after={record.overdue_after}"
+}
+
 fn Auditor.check_admission(edit self, line: Str) {
   expect @visit is none and @dirty_since is none
   (cow, time, feed) = (number(line, "cow"), number(line, "time"), number(line, "feed"))
@@ -73,7 +132,11 @@ fn Auditor.check_admission(edit self, line: Str) {
   is_due = elapsed >= record.min_interval and number(line, "expected") >= record.min_yield
   expect not record.is_blocked
   expect is_due or record.is_incomplete or elapsed >= record.overdue_after
+  expect number(line, "expected") == record.expected(time)
+  expect field(line, "verdict") == record.verdict(time)
+  @met.add(field(line, "verdict"))
 
+  expect feed == record.portion(time)
   edit fed = record.fed_by_date.get_or_insert(time / 86_400, 0)
   fed += feed
   expect feed == 0 or fed <= record.allowance
@@ -85,16 +148,18 @@ fn Auditor.check_admission(edit self, line: Str) {
   }
 }
 
-fn Auditor.check_release(self, line: Str) {
+fn Auditor.check_release(edit self, line: Str) {
   expect @visit is none and @dirty_since is none
   record = @records.get(number(line, "cow")) else panic("no such cow")
   elapsed = number(line, "time") - record.emptied_at
   verdict = field(line, "verdict")
+  expect verdict == record.verdict(number(line, "time"))
+  @met.add(verdict)
   expect (verdict == "blocked") == record.is_blocked
   if record.is_blocked { return }
   expect not record.is_incomplete and elapsed < record.overdue_after
   expect verdict == if elapsed < record.min_interval { "too_soon" } else { "low_yield" }
-  expect verdict != "low_yield" or record.min_yield > 0
+  expect verdict != "low_yield" or record.expected(number(line, "time")) < record.min_yield
 }
 
 fn Auditor.note_cup(edit self, line: Str) {
@@ -121,6 +186,10 @@ fn Auditor.check_milking(edit self, line: Str) {
   record.is_incomplete = visit.cups.any(cup => field(cup, "result") != "done")
   expect (field(line, "complete") == "no") == record.is_incomplete
   if not record.is_incomplete { record.emptied_at = visit.began_at }
+  for cup in visit.cups {
+    edit estimate = record.estimates[teats.find(field(cup, "teat")) else panic("no such teat")]
+    estimate = estimate.after_cup(visit.began_at, cup)
+  }
 }
 
 fn Auditor.check_finding(edit self, line: Str, teat: Str, healths: [Text]) {
@@ -188,6 +257,7 @@ fn audit(size: HerdSize, seed: Int, requests: Int) -> Auditor {
     auditor.meddle(edit farm, edit rng)
     send_all(edit farm, ["ADVANCE {rng.below([2, 200, 2_000][rng.below(3)])}"])
     auditor.catch_up(edit farm)
+    auditor.check_cow(edit farm, rng.between(1, size))
   }
 
   auditor
@@ -196,6 +266,22 @@ fn audit(size: HerdSize, seed: Int, requests: Int) -> Auditor {
 test "the rules hold for a small herd whose settings change all the time" {
   auditor = audit(each(1, 3), each(0..6), 1_000)
   expect ["tank", "drain", "bucket"].all(place => auditor.delivered.has(place))
+  expect ["due", "incomplete", "overdue", "blocked", "too_soon", "low_yield"].all(
+    verdict => auditor.met.has(verdict)
+  )
+}
+
+// With no settings changed, cows come at their own pace, and the robot learns their yields.
+test "the rules hold for a herd that's left alone" {
+  var farm = Farm(20, each(1, 2))
+  var auditor = Auditor(edit farm)
+  for _ in 0..20 {
+    send_all(edit farm, ["ADVANCE 43210"])
+    auditor.catch_up(edit farm)
+    for cow in 1..=20 { auditor.check_cow(edit farm, cow) }
+  }
+
+  expect ["due", "too_soon", "low_yield"].all(verdict => auditor.met.has(verdict))
 }
 
 test "the rules hold for any seed" (seed: Int) { _ = audit(2, seed, 40) }
