@@ -21,6 +21,7 @@
 - A cow is overdue by the time since her last *complete* milking, so one with a teat that keeps
   failing is reported. She stays overdue until a complete milking has ended.
 - The overdue alert is checked once a farm minute, and is raised once each time she becomes overdue.
+  A change that's undone between two checks, such as a `BLOCK` and an `UNBLOCK`, isn't seen.
 - A milking that's under way isn't stopped by `BLOCK`, and a hold doesn't recall milk that has
   already been sent.
 - Only an admitted cow is fed, with one portion of at most 4,000 grams as she comes in.

@@ -40,6 +40,7 @@ type Record {
   is_blocked: Bool = false,
   is_held: Bool = false,
   is_incomplete: Bool = false,
+  was_overdue: Bool = false,                        // At the last whole minute.
   healths: List<Text> = List.filled(4, "healthy"),  // A healthy one may get a trouble by chance.
 }
 
@@ -79,6 +80,8 @@ type Auditor {
   dirty_since: Int? = none,
   delivered: Map<Text, Int> = Map(),
   seen: Int = 0,
+  watched_to: Int = 0,  // The last whole minute whose alerts have been worked out.
+  alerts_owed: Set<Text> = Set(),
   met: Set<Text> = Set(),  // The cases that have been checked, so that none goes untried.
 }
 
@@ -98,12 +101,17 @@ fn Auditor.catch_up(edit self, edit farm: Farm) {
   for line in events_after(edit farm, @seen) {
     @seen += 1
     expect number(line, "id") == @seen
-    match field(line, "event")[..] {
+
+    // A second's alerts come after whatever the stall did in it.
+    (time, event) = (number(line, "time"), field(line, "event"))
+    @watch(if event == "overdue" { time } else { time - 1 })
+    match event[..] {
       "admitted" => @check_admission(line)
       "released" => @check_release(line)
       "cup" => @note_cup(line)
       "milked" => @check_milking(line)
-      "rinsed" => expect @dirty_since.take() == number(line, "time") - 180
+      "rinsed" => expect @dirty_since.take() == time - 180
+      "overdue" => @check_alert(line)
       else => {}
     }
   }
@@ -112,6 +120,47 @@ fn Auditor.catch_up(edit self, edit farm: Farm) {
   for place in ["tank", "drain", "bucket"] {
     expect number(status, place) == (@delivered.get(place) else 0)
   }
+
+  now = number(status, "time")
+  @watch(now)
+  expect @alerts_owed.is_empty()
+  @check_overdue_list(edit farm, now)
+}
+
+// Works out the alerts of each whole minute up to a time.
+fn Auditor.watch(edit self, until: Int) {
+  while @watched_to + 60 <= until {
+    @watched_to += 60
+    time = @watched_to
+    for cow, edit record in @records {
+      if record.is_overdue(time) and not record.was_overdue {
+        @alerts_owed.add("time={time} event=overdue cow={cow} elapsed={time - record.emptied_at}")
+      }
+
+      record.was_overdue = record.is_overdue(time)
+    }
+  }
+}
+
+fn Auditor.check_alert(edit self, line: Str) {
+  alert = line.trim_prefix("id={@seen} ")
+  expect @alerts_owed.has(alert)
+  @alerts_owed.swap_remove(alert)
+  if not @met.add("alert for {field(line, "cow")}") { @met.add("second alert") }
+}
+
+fn Auditor.check_overdue_list(self, edit farm: Farm, now: Int) {
+  overdue = @records.filter_map((cow, record) => if record.is_overdue(now) {
+    "cow={cow} elapsed={now - record.emptied_at}"
+  } else {
+    none
+  })
+
+  reply = send(edit farm, "OVERDUE")
+  lines = reply.lines()
+  expect lines[0] == "OK {overdue.size}"
+  expect lines[1..].sorted().join("\n") == overdue.sorted().join("\n")
+  expect lines[1..].map(line => -number(line, "elapsed")).is_sorted()
 }
 
 fn Auditor.check_cow(self, edit farm: Farm, cow: Int) {
@@ -266,6 +315,7 @@ fn audit(size: HerdSize, seed: Int, requests: Int) -> Auditor {
 test "the rules hold for a small herd whose settings change all the time" {
   auditor = audit(each(1, 3), each(0..6), 1_000)
   expect ["tank", "drain", "bucket"].all(place => auditor.delivered.has(place))
+  expect auditor.met.has("second alert")
   expect ["due", "incomplete", "overdue", "blocked", "too_soon", "low_yield"].all(
     verdict => auditor.met.has(verdict)
   )
