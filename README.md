@@ -102,12 +102,14 @@ panic.
 - **Cups.** What happens to a cup that's milking depends on its own sensors alone. It's `done`
   exactly when its flow has stayed low for ten seconds, and isn't taken off a flowing teat before
   its time limit.
+- **Overdue alerts.** A check raises one alert for each cow who is overdue and wasn't at the check
+  before, and none for the others. That it's run every minute, and `OVERDUE`, are only tested.
 - **The queue.** A fetched cow joins behind every cow who is waiting, and ahead of any who wanders
   up in a later second. Fetching a waiting cow changes nothing. A waiting cow keeps her place until
   she passes the gate, and nobody is ahead of her when she does. The order of cows who wander up in
   the same second is only tested.
 
-The rest is only tested: the protocol, the animals, the clock, the arm, overdue alerts, that a seed
+The rest is only tested: the protocol, the animals, the clock, the arm, that a seed
 repeats its run, and that the other requests reach the right rule. src/farm.tests audits long random
 runs from the replies alone, and src/herd.tests compares the queue with a plain list.
 
