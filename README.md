@@ -88,8 +88,8 @@ panic.
 - **Unusual milk.** A quarter is reported exactly when, in some second of that visit in which its
   milk flowed, its own cup's sensors saw blood or a conductivity 15% or more over its normal. That
   normal is never moved by unusual milk.
-- **Rinsing.** Diverted milk starts a rinse of 180 seconds, and no cow comes in until that has
-  counted down.
+- **Rinsing.** Diverted milk starts a rinse, and no cow passes the gate in the next 180 seconds of
+  the farm's clock. The stall is then free.
 - **Feed.** No portion takes a cow's total for the calendar day past her allowance at that moment.
   Only an admission feeds a cow, and the feed that it reports is exactly what she gets.
 - **Admission.** A cow is admitted exactly when she isn't blocked, and she's incompletely milked,

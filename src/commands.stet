@@ -22,7 +22,7 @@ pub fn run(edit farm: Farm, command: Command) -> Text {
   match command {
     :set(id, setting) => {
       check_in_herd(farm, id)
-      farm.stall.apply(id, setting)
+      farm.apply(id, setting)
       "OK"
     }
     :fetch(id) => {

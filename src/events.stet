@@ -24,6 +24,12 @@ pub data Milking {
   destination: Destination,
 }
 
+pub spec fn Event.is_passage(self) -> Bool { self is :admitted(_, _, _, _) | :released(_, _) }
+
+pub spec fn Event.is_diversion(self) -> Bool {
+  self is :milked(milking) and milking.destination is not :tank
+}
+
 pub spec fn Event.feed_for(self, id: CowId) -> Int {
   if self is :admitted(cow, _, _, feed) and cow == id { feed } else { 0 }
 }

@@ -1,14 +1,14 @@
 // The whole simulation, which all connections share. A change runs on a draft, so if it fails, the
 // farm stays as it was.
 import shared_state { SharedState, Visitor }
-import ./cow { Cow }
+import ./cow { Cow, Setting }
 import ./cup { Signal }
 import ./events { Event }
 import ./herd { Herd, HerdSize }
 import ./journal { Journal }
 import ./overdue { Watch }
-import ./stall { Stall }
-import ./units { minute, Seconds, Time }
+import ./stall { is_held, Stall }
+import ./units { CowId, minute, Seconds, Time }
 
 const events_kept = 100_000
 
@@ -17,10 +17,31 @@ pub shared port Shared = SharedState<Farm>
 pub type Farm {
   pub readonly now: Time = 0,
   pub herd: Herd,
-  pub stall: Stall,
+  pub readonly stall: Stall,
   pub readonly journal: Journal = Journal(events_kept),
   watch: Watch = Watch(),
 }
+  // **Holds.** Nothing but a setting begins or ends one, so the clock never does.
+  claim every method except [apply] {
+    every id: CowId { is_held(@stall.cows, id) == is_held(old @stall.cows, id) }
+  }
+
+  // **Rinsing.** No cow passes the gate in the 180 seconds after milk was diverted.
+  claim every diverted in @journal.history {
+    every visit in @journal.history {
+      if diverted.event.is_diversion() and visit.event.is_passage() {
+        visit.time < diverted.time or visit.time > diverted.time + 180
+      }
+    }
+  }
+
+  // That's because the stall's countdown keeps pace with the clock.
+  claim every entry in @journal.history {
+    entry.time <= @now
+      and if entry.event.is_diversion() and @now < entry.time + 180 {
+        @stall.phase is :rinsing(left) and left == entry.time + 180 - @now
+      }
+  }
 
 pub fn Farm.new(size: HerdSize, seed: Int) -> Farm {
   herd = Herd(size, seed)
@@ -32,28 +53,42 @@ fn Farm.visit_tables(edit self, edit visitor: Visitor) { @journal.visit(edit vis
 
 pub fn share(take farm: Farm) -> SharedState<Farm> { shared_state.new(farm, Farm.visit_tables) }
 
+pub fn Farm.apply(edit self, id: CowId, setting: Setting) { @stall.apply(id, setting) }
+
 pub fn Farm.advance(edit self, seconds: Seconds) {
-  for _ in 0..seconds {
-    @now += 1
-    var events = List<Event>()
-    if @stall.phase is :idle { @open_gate(edit events) } else { @run_stall(edit events) }
-    if @now % minute == 0 { @watch.check(@stall.cows, @now, edit events) }
-    for event in events { @journal.add(@now, event) }
+  for _ in 0..seconds { @pass_second() }
+}
+
+fn Farm.pass_second(edit self) {
+  @now += 1
+  var events = List<Event>()
+  if @stall.phase is :idle {
+    open_gate(edit @stall, edit @herd, @now, edit events)
+  } else {
+    run_stall(edit @stall, edit @herd, @now, edit events)
   }
+
+  if @now % minute == 0 { @watch.check(@stall.cows, @now, edit events) }
+  prove every event in events { not event.is_passage() or old @stall.phase is :idle }
+  prove every event in events {
+    not event.is_diversion() or (old @stall.phase is :milking(_) and @stall.phase is :rinsing(180))
+  }
+
+  @journal.add_all(@now, events)
 }
 
-fn Farm.open_gate(edit self, edit events: List<Event>) {
-  id = @herd.next_at_gate(@now) else return
-  @stall.greet(id, @now, edit events)
-  if @stall.phase is :milking(_) { @herd.begin_milking(id, @now) }
+fn open_gate(edit stall: Stall, edit herd: Herd, now: Time, edit events: List<Event>) {
+  id = herd.next_at_gate(now) else return
+  stall.greet(id, now, edit events)
+  if stall.phase is :milking(_) { herd.begin_milking(id, now) }
 }
 
-fn Farm.run_stall(edit self, edit events: List<Event>) {
-  signals: [Signal; 4] = if @stall.phase is :milking(visit) {
-    @herd.respond(visit.cow, visit.cluster.actions())
+fn run_stall(edit stall: Stall, edit herd: Herd, now: Time, edit events: List<Event>) {
+  signals: [Signal; 4] = if stall.phase is :milking(visit) {
+    herd.respond(visit.cow, visit.cluster.actions())
   } else {
     [:nothing; 4]
   }
 
-  @stall.tick(signals, @now, edit events)
+  stall.tick(signals, now, edit events)
 }

@@ -5,7 +5,12 @@ import ./units { Time }
 
 pub data Entry { id: Size, time: Time, event: Event }
 
-pub type Journal { capacity: Size, entries: Queue<Entry> = Queue(), pub readonly last_id: Size = 0 }
+pub type Journal {
+  capacity: Size,
+  entries: Queue<Entry> = Queue(),
+  pub readonly last_id: Size = 0,
+  pub readonly history: ProofOnly<List<Entry>> = proof_only([]),  // Even those that were dropped.
+}
 
 pub fn Journal.new(capacity: Size) -> Journal { Journal { capacity } }
 
@@ -13,8 +18,18 @@ pub fn Journal.visit(edit self, edit visitor: Visitor) { @entries.visit(edit vis
 
 pub fn Journal.add(edit self, time: Time, event: Event) {
   @last_id += 1
-  @entries.push_back(Entry { id: @last_id, time, event })
+  entry = Entry { id: @last_id, time, event }
+  @history = proof_only(@history + [entry])
+  @entries.push_back(entry)
   if @entries.size() > @capacity { @entries.pop_front() }
+}
+
+pub fn Journal.add_all(edit self, time: Time, events: [Event]) {
+  claim every entry in @history {
+    (old @history).has(entry) or (entry.time == time and events.has(entry.event))
+  }
+
+  for event in events { @add(time, event) }
 }
 
 // Returns the oldest entries after `id` that are still kept.

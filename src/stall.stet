@@ -208,6 +208,12 @@ pub fn Stall.tick(edit self, signals: [Signal; 4], now: Time, edit events: List<
       and is_recorded(milking, visit.began_at, before, after)
   }
 
+  // It reports nobody at the gate, and no diverted milk without starting a rinse.
+  claim (old events).is_prefix_of(events) and every event in events[(old events).size..] {
+    not event.is_passage()
+      and if event.is_diversion() { old @phase is :milking(_) and @phase is :rinsing(180) }
+  }
+
   // A rinse counts down by one second, and then the stall is free.
   claim if old @phase is :rinsing(left) {
     @phase == if left > 1 { :rinsing(left - 1) } else { :idle }
@@ -261,6 +267,10 @@ spec fn is_recorded(milking: Milking, began_at: Time, before: Cow, after: Cow) -
 
 // Returns the cluster one second later, and reports what happened to its cups.
 fn sense(visit: Visit, signals: [Signal; 4], edit events: List<Event>) -> Cluster {
+  claim (old events).is_prefix_of(events) and every event in events[(old events).size..] {
+    event is :mishap(_, _, _, _) | :cup_ended(_, _, _, _)
+  }
+
   var cluster = visit.cluster
   for i, mishap in cluster.sense(signals) {
     (quarter, cup) = (Quarter.all[i], cluster.cups[i])
