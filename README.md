@@ -85,6 +85,8 @@ panic.
   lifts a hold but her own `UNHOLD`. That the change is then shared with other clients is only tested.
 - **Destinations.** Each destination gains exactly the yield that's reported for it. Milk goes to
   the tank exactly when there was no hold and nothing unusual was found.
+- **The reports add up.** Over a whole run, the milk in the events is what each destination holds,
+  and their feed is what each cow ate on each day.
 - **Unusual milk.** A quarter is reported exactly when, in some second of that visit in which its
   milk flowed, its own cup's sensors saw blood or a conductivity 15% or more over its normal. That
   normal is never moved by unusual milk.

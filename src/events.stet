@@ -30,6 +30,16 @@ pub spec fn Event.is_diversion(self) -> Bool {
   self is :milked(milking) and milking.destination is not :tank
 }
 
+pub spec fn milk_in(events: [Event], to: Destination) -> Int {
+  events.sum(event => event.milk_for(to))
+}
+
+pub spec fn feed_in(events: [Event], id: CowId) -> Int { events.sum(event => event.feed_for(id)) }
+
+pub spec fn Event.milk_for(self, to: Destination) -> Int {
+  if self is :milked(milking) and milking.destination == to { milking.yields.sum() } else { 0 }
+}
+
 pub spec fn Event.feed_for(self, id: CowId) -> Int {
   if self is :admitted(cow, _, _, feed) and cow == id { feed } else { 0 }
 }

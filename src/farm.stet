@@ -3,11 +3,12 @@
 import shared_state { SharedState, Visitor }
 import ./cow { Cow, Setting }
 import ./cup { Signal }
-import ./events { Event }
+import ./events { Event, feed_in, milk_in }
 import ./herd { Herd, HerdSize }
 import ./journal { Journal }
 import ./overdue { Watch }
-import ./stall { is_held, Stall }
+import ./routing { Destination }
+import ./stall { eaten_on, is_held, Stall }
 import ./units { CowId, minute, Seconds, Time }
 
 const events_kept = 100_000
@@ -24,6 +25,12 @@ pub type Farm {
   // **Holds.** Nothing but a setting begins or ends one, so the clock never does.
   claim every method except [apply] {
     every id: CowId { is_held(@stall.cows, id) == is_held(old @stall.cows, id) }
+  }
+
+  // **The reports add up** to the milk at each destination, and to what each cow ate on each day.
+  claim every to: Destination { @journal.milk_for(to) == @stall.totals.at(to) }
+  claim every id: CowId, date: Int {
+    @journal.feed_for(id, date) == eaten_on(@stall.cows, id, date)
   }
 
   // **Rinsing.** No cow passes the gate in the 180 seconds after milk was diverted.
@@ -74,16 +81,32 @@ fn Farm.pass_second(edit self) {
     not event.is_diversion() or (old @stall.phase is :milking(_) and @stall.phase is :rinsing(180))
   }
 
+  prove accounts_for(events, old @stall, @stall, @now)
   @journal.add_all(@now, events)
 }
 
+// Whether a second's events report just the milk that was sent and the feed that was eaten in it.
+spec fn accounts_for(events: [Event], before: Stall, after: Stall, now: Time) -> Bool {
+  (every to: Destination {
+    milk_in(events, to) == after.totals.at(to) - before.totals.at(to)
+  })
+    and every id: CowId, date: Int {
+      eaten_on(after.cows, id, date) - eaten_on(before.cows, id, date)
+        == if date == now / 86_400 { feed_in(events, id) } else { 0 }
+    }
+}
+
 fn open_gate(edit stall: Stall, edit herd: Herd, now: Time, edit events: List<Event>) {
+  claim if (old events).is_empty() { accounts_for(events, old stall, stall, now) }
+
   id = herd.next_at_gate(now) else return
   stall.greet(id, now, edit events)
   if stall.phase is :milking(_) { herd.begin_milking(id, now) }
 }
 
 fn run_stall(edit stall: Stall, edit herd: Herd, now: Time, edit events: List<Event>) {
+  claim if (old events).is_empty() { accounts_for(events, old stall, stall, now) }
+
   signals: [Signal; 4] = if stall.phase is :milking(visit) {
     herd.respond(visit.cow, visit.cluster.actions())
   } else {

@@ -1,7 +1,8 @@
 // The latest events, numbered from 1 without gaps so that a poller can tell if it has missed any.
 import shared_state { Queue, Visitor }
-import ./events { Event }
-import ./units { Time }
+import ./events { Event, feed_in, milk_in }
+import ./routing { Destination }
+import ./units { CowId, Time }
 
 pub data Entry { id: Size, time: Time, event: Event }
 
@@ -10,6 +11,16 @@ pub type Journal {
   entries: Queue<Entry> = Queue(),
   pub readonly last_id: Size = 0,
   pub readonly history: ProofOnly<List<Entry>> = proof_only([]),  // Even those that were dropped.
+}
+
+// All the milk that has ever been reported for a destination.
+pub spec fn Journal.milk_for(self, to: Destination) -> Int {
+  @history.sum(entry => entry.event.milk_for(to))
+}
+
+// All the feed that has been reported for a cow on one day.
+pub spec fn Journal.feed_for(self, id: CowId, date: Int) -> Int {
+  @history.sum(entry => if entry.time / 86_400 == date { entry.event.feed_for(id) } else { 0 })
 }
 
 pub fn Journal.new(capacity: Size) -> Journal { Journal { capacity } }
@@ -27,6 +38,15 @@ pub fn Journal.add(edit self, time: Time, event: Event) {
 pub fn Journal.add_all(edit self, time: Time, events: [Event]) {
   claim every entry in @history {
     (old @history).has(entry) or (entry.time == time and events.has(entry.event))
+  }
+
+  claim every to: Destination {
+    @milk_for(to) == (old self).milk_for(to) + milk_in(events, to)
+  }
+
+  claim every id: CowId, date: Int {
+    @feed_for(id, date) - (old self).feed_for(id, date)
+      == if time / 86_400 == date { feed_in(events, id) } else { 0 }
   }
 
   for event in events { @add(time, event) }

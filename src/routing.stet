@@ -14,6 +14,14 @@ pub table destination(was_held: Bool, is_unusual: Bool) -> Destination {
 // All the milk that has been sent to each destination.
 pub data Totals { tank: Grams = 0, drain: Grams = 0, bucket: Grams = 0 }
 
+pub spec fn Totals.at(self, to: Destination) -> Int {
+  match to {
+    :tank => @tank
+    :drain => @drain
+    :bucket => @bucket
+  }
+}
+
 pub fn Totals.add(edit self, to: Destination, grams: Grams) {
   match to {
     :tank => @tank += grams

@@ -2,9 +2,9 @@
 import ./cluster { Cluster }
 import ./cow { Cow, Setting }
 import ./cup { Signal }
-import ./events { Event, Milking }
+import ./events { Event, feed_in, milk_in, Milking }
 import ./feed { total_on }
-import ./routing { Totals }
+import ./routing { Destination, Totals }
 import ./units { CowId, map_quarters, minute, Quarter, Seconds, Time }
 
 // How long a released cow takes to walk through.
@@ -84,7 +84,7 @@ pub type Stall {
     every id: CowId { allowance_of(@cows, id) == allowance_of(old @cows, id) }
   }
 
-spec fn eaten_on(cows: Map<CowId, Cow>, id: CowId, date: Int) -> Int {
+pub spec fn eaten_on(cows: Map<CowId, Cow>, id: CowId, date: Int) -> Int {
   if cows.get(id) is some(cow) { total_on(cow.ration.meals, date) } else { 0 }
 }
 
@@ -207,6 +207,13 @@ pub fn Stall.tick(edit self, signals: [Signal; 4], now: Time, edit events: List<
       and @cows.get(visit.cow) is some(after)
       and is_recorded(milking, visit.began_at, before, after)
   }
+
+  // No other event reports any milk, and none reports feed.
+  claim every to: Destination {
+    milk_in(events, to) - milk_in(old events, to) == @totals.at(to) - (old @totals).at(to)
+  }
+
+  claim every id: CowId { feed_in(events, id) == feed_in(old events, id) }
 
   // It reports nobody at the gate, and no diverted milk without starting a rinse.
   claim (old events).is_prefix_of(events) and every event in events[(old events).size..] {
