@@ -3,10 +3,15 @@ import cli
 import net
 import tasks
 import server/listener
+import ./commands
 import ./farm { Farm, Shared }
 import ./herd { HerdSize }
 import ./pace { Speed }
 import ./talk
+
+// A setting, such as a hold, only ever comes from a client's line.
+claim never uses Farm.apply except [commands.run]
+claim never uses commands.run except [talk.respond]
 
 data Options is cli.Cli {
   listen: net.Address,  // where clients connect

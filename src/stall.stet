@@ -43,6 +43,13 @@ pub type Stall {
     }
   }
 
+  // Nothing marks it but a hold on that cow.
+  claim every pub method {
+    if old @phase is :milking(visit) and @phase is :milking(later) and later.was_held {
+      visit.was_held or is_held(@cows, visit.cow)
+    }
+  }
+
   // The tank only gets milk at the end of a visit that was never marked, and that needs no rinse.
   claim every pub method {
     if @totals.tank != old @totals.tank {
@@ -261,6 +268,9 @@ spec fn is_delivered(milking: Milking, before: Totals, after: Totals) -> Bool {
 spec fn is_recorded(milking: Milking, began_at: Time, before: Cow, after: Cow) -> Bool {
   after.is_incomplete == not milking.is_complete
     and after.emptied_at == (if milking.is_complete { began_at } else { before.emptied_at })
+    and (every i, finding in milking.findings {
+      finding is none or after.baselines[i] == before.baselines[i]
+    })
     and milking.is_complete == after.forecasts.all(forecast => forecast.left_behind is none)
     and every i, forecast in after.forecasts {
       forecast.follows(

@@ -50,6 +50,11 @@ fn respond(line: [u8]) -> Text {
     }
   }
 
+  // Nothing refuses it on the way.
+  claim every id: CowId {
+    if says(line, "HOLD", id) { commands.run called }
+  }
+
   // The only command that's run is the one on the line.
   claim before commands.run(_, command) { protocol.parse(line) returns :command(command) }
 
