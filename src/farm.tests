@@ -224,6 +224,8 @@ fn Auditor.check_milking(edit self, line: Str) {
   expect visit.cups.map(cup => field(cup, "teat")).sorted() == ["lf", "lr", "rf", "rr"]
   expect visit.cups.all(cup => number(line, field(cup, "teat")) == number(cup, "yield"))
   expect grams == visit.cups.sum(cup => number(cup, "yield"))
+  expect number(line, "duration") == number(line, "time") - visit.began_at
+  expect (field(line, "hold") == "yes") == visit.was_held
 
   is_unusual = field(line, "unusual") != "no"
   for i, teat in teats { @check_finding(line, teat, visit.healths[i]) }
