@@ -66,7 +66,8 @@ pub fn Farm.advance(edit self, seconds: Seconds) {
   for _ in 0..seconds { @pass_second() }
 }
 
-fn Farm.pass_second(edit self) {
+// As a call, this costs a tenth more.
+inline fn Farm.pass_second(edit self) {
   @now += 1
   var events = List<Event>()
   if @stall.phase is :idle {
