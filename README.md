@@ -77,12 +77,11 @@ such cow, or no such event yet). The server closes the connection after `unknown
 `long` (over 256 bytes), `full` (too many clients), or ten idle minutes.
 
 ## What's proved
-These are about the robot's own logic and the queue at its gate, for every input on which it doesn't
-panic.
+These hold for every input on which the program doesn't panic.
 - **Holds.** The tank gets milk only as a milking ends, and never if the cow was on hold at any
-  moment of her visit. A line that says `HOLD` and the number of a cow in the herd puts her on hold
-  in the stall before it's confirmed. No other request, and nothing that the robot does by itself,
-  lifts a hold but her own `UNHOLD`. That the change is then shared with other clients is only tested.
+  moment of her visit. A `HOLD` line for a cow of the herd is always run, and puts her on hold in
+  the stall. Nothing lifts a hold but her own `UNHOLD`. That the change is then kept for the next
+  request, and that the reply is `OK`, are only tested.
 - **Destinations.** Each destination gains exactly the yield that's reported for it. Milk goes to
   the tank exactly when there was no hold and nothing unusual was found.
 - **The reports add up.** Over a whole run, the milk in the events is what each destination holds,
@@ -91,7 +90,7 @@ panic.
   milk flowed, its own cup's sensors saw blood or a conductivity 15% or more over its normal. That
   normal is never moved by unusual milk.
 - **Rinsing.** Diverted milk starts a rinse, and no cow passes the gate in the next 180 seconds of
-  the farm's clock. The stall is then free.
+  the farm's clock.
 - **Feed.** No portion takes a cow's total for the calendar day past her allowance at that moment.
   Only an admission feeds a cow, and the feed that it reports is exactly what she gets.
 - **Admission.** A cow is admitted exactly when she isn't blocked, and she's incompletely milked,
@@ -111,9 +110,19 @@ panic.
   she passes the gate, and nobody is ahead of her when she does. The order of cows who wander up in
   the same second is only tested.
 
-The rest is only tested: the protocol, the animals, the clock, the arm, that a seed
-repeats its run, and that the other requests reach the right rule. src/farm.tests audits long random
-runs from the replies alone, and src/herd.tests compares the queue with a plain list.
+The proofs about milk start from the cups' sensors and the cows' starting records, and those about
+events end as an event is handed to the journal. The rest is only tested: the animals and what they
+give the sensors, the starting records, the clock's speed, the arm, how much feed is released before
+16:00, the choice of drain or bucket, storing and paging events, the wording of every reply, that a
+seed repeats its run, and that requests other than `HOLD` and `UNHOLD` reach the right rule.
+
+src/farm.tests audits long random runs, with troubles in any quarter. From the replies and the
+starting yields, it works out every verdict, expected yield, portion, overdue alert and `OVERDUE`
+listing for itself. src/herd.tests compares the queue with a plain list.
+
+Some things are only checked at run time, where a failure panics: that no sum overflows, that a cow
+is only greeted at an idle stall, and that a ration's day never goes backward. A request that panics
+changes nothing, but a panic while the clock runs by itself ends the server.
 
 ## The code
 - **The robot** is stall.stet, with cow, admission, forecast, feed, cluster, cup, quality, routing
