@@ -75,6 +75,15 @@ test "a cup comes off after fifteen minutes even if milk is still flowing" {
   expect run.ended_at[0] == 10 + 900
 }
 
+test "a kick doesn't give a cup another fifteen minutes" {
+  seconds_before_kick = each(0, 1, 600, 899)
+  kicker = Teat { milk: 99_000, kicks_at: 99_000 - 10 * seconds_before_kick }
+  run = milk([plain, plain, plain, kicker])
+  expect states(run) == [:done, :done, :done, :timed_out]
+  expect run.cluster.cups[3].grams == 10 * 900
+  expect run.ended_at[3] == 40 + 900 + 1 + 10
+}
+
 test "a short pause in the flow doesn't take a cup off" {
   var cluster = Cluster()
   for _ in 0..10 { _ = cluster.sense([:attached; 4]) }

@@ -193,6 +193,15 @@ fn events_named(edit farm: Farm, name: Str) -> List<Text> {
   events_after(edit farm, 0).filter(line => field(line, "event") == name)
 }
 
+// In so large a herd the cows come in full, and some kick late in a long milking.
+test "no milking outlasts a cup's fifteen minutes, twelve attempts and two kicks" {
+  var farm = Farm(300, 1)
+  send_all(edit farm, ["ADVANCE 86400", "ADVANCE 86400"])
+  durations = events_named(edit farm, "milked").map(line => number(line, "duration"))
+  longest = durations.max() else panic("no cow was milked")
+  expect 900 < longest <= 900 + 12 * 10 + 2
+}
+
 test "a cow is reported once each time she becomes overdue" {
   var farm = Farm(1, 1)
   send_all(edit farm, ["HEALTH 1 lf awkward", "ADVANCE 86400", "ADVANCE 86400"])
