@@ -54,9 +54,10 @@ pub type Cup {
     @samples.any(sample => sample.grams > 0 and sample.conductivity == peak)
   }
 
-  // It gets three attempts, and is on for 15 minutes at most.
+  // It gets three attempts, and milks the teat for 15 minutes at most, over all of them.
   claim @attempts <= 3 and (@state is not :waiting or @attempts < 3)
   claim @state is not :on or @seconds < 900
+  claim @samples.size < 900 or (@samples.size == 900 and @state.has_ended)
 
 // What its samples should be one second later.
 pub spec fn Cup.samples_after(self, signal: Signal) -> [Sample] {
@@ -97,6 +98,9 @@ pub fn Cup.sense(edit self, signal: Signal) -> Mishap? {
   claim if old @state is :on and signal is :milk(sample) and sample.grams >= 2 {
     @state is :on or old @seconds + 1 == 900
   }
+
+  // Nor does it time out early.
+  claim if @state is :timed_out and old @state is not :timed_out { @samples.size == 900 }
 
   // A quarter is never taken for empty unless its flow was measured.
   claim if @state is :done {
