@@ -32,8 +32,8 @@
 - If her allowance is lowered below what she has eaten, she gets no more that day.
 - One arm attaches the cups in turn. An attempt takes 10 seconds, and a cup gets three in all,
   counting those after a kick.
-- A cup comes off after 10 seconds under 2 grams a second. After 15 minutes it comes off anyway,
-  which makes the milking incomplete.
+- A cup comes off after 10 seconds under 2 grams a second. After 15 minutes on the teat, counting
+  the time before any kick, it comes off anyway, which makes the milking incomplete.
 - Milk is unusual if any second of any quarter's flow has blood, or a conductivity 15% or more over
   that quarter's own normal. The whole milking then goes to the bucket, or to the drain if she's held.
 - A quarter's normal conductivity follows its normal milk only: each such milking moves it an eighth

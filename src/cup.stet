@@ -8,7 +8,7 @@ const max_attempts = 3
 const fade_flow = 2
 const fade_seconds = 10
 
-// A cup comes off after this long even if milk is still flowing, to spare the teat.
+// A cup comes off after this long in all, even if milk is still flowing, to spare the teat.
 const max_seconds_on = 15 * minute
 
 // What the robot does with a cup in one second.
@@ -40,7 +40,8 @@ pub type Cup {
   pub readonly grams: Grams = 0,
   pub readonly peak_conductivity: Conductivity? = none,
   pub readonly saw_blood: Bool = false,
-  pub readonly seconds: Seconds = 0,  // How long it has been attaching, or on.
+  seconds_attaching: Seconds = 0,  // In this attempt.
+  seconds_on: Seconds = 0,  // In all its attempts.
   pub readonly low_seconds: Seconds = 0,  // How long the flow has been low without a break.
   pub readonly samples: ProofOnly<List<Sample>> = proof_only([]),  // One for each second on.
 }
@@ -56,7 +57,7 @@ pub type Cup {
 
   // It gets three attempts, and milks the teat for 15 minutes at most, over all of them.
   claim @attempts <= 3 and (@state is not :waiting or @attempts < 3)
-  claim @state is not :on or @seconds < 900
+  claim @seconds_on == @samples.size
   claim @samples.size < 900 or (@samples.size == 900 and @state.has_ended)
 
 // What its samples should be one second later.
@@ -68,7 +69,7 @@ pub fn Cup.new() -> Cup { Cup {} }
 
 pub fn Cup.action(self) -> Action {
   match @state {
-    :attaching => if @seconds == attach_seconds - 1 { :attach } else { :rest }
+    :attaching => if @seconds_attaching == attach_seconds - 1 { :attach } else { :rest }
     :on => :draw
     :waiting | :done | :failed | :timed_out => :rest
   }
@@ -89,14 +90,13 @@ pub fn Cup.sense(edit self, signal: Signal) -> Mishap? {
   // A cup is done exactly when its flow has been low for long enough, and it counts all its milk.
   claim if old @state is :on and signal is :milk(sample) {
     @grams == old @grams + sample.grams
-      and @seconds == old @seconds + 1
       and @low_seconds == (if sample.grams < 2 { old @low_seconds + 1 } else { 0 })
       and (@state is :done) == (@low_seconds >= 10)
   }
 
   // It's never pulled off a teat that's still flowing, until the time limit.
   claim if old @state is :on and signal is :milk(sample) and sample.grams >= 2 {
-    @state is :on or old @seconds + 1 == 900
+    @state is :on or @samples.size == 900
   }
 
   // Nor does it time out early.
@@ -108,7 +108,7 @@ pub fn Cup.sense(edit self, signal: Signal) -> Mishap? {
   }
 
   match (@action(), signal) {
-    (:rest, _) => if @state is :attaching { @seconds += 1 }
+    (:rest, _) => if @state is :attaching { @seconds_attaching += 1 }
     (:attach, :attached) => @enter(:on)
     (:attach, _) => return @retry(:missed)
     (:draw, :milk(sample)) => @draw(sample)
@@ -119,19 +119,24 @@ pub fn Cup.sense(edit self, signal: Signal) -> Mishap? {
 }
 
 fn Cup.enter(edit self, state: CupState) {
+  require not @state.has_ended
   require state is not :waiting or @attempts < max_attempts
 
   @state = state
-  @seconds = 0
+  @seconds_attaching = 0
   @low_seconds = 0
 }
 
 fn Cup.retry(edit self, mishap: Mishap) -> Mishap {
+  require not @state.has_ended
+
   @enter(if @attempts < max_attempts { :waiting } else { :failed })
   mishap
 }
 
 fn Cup.draw(edit self, sample: Sample) {
+  require @state is :on
+
   @samples = proof_only(@samples + [sample])
   if sample.grams > 0 {
     @grams += sample.grams
@@ -139,11 +144,11 @@ fn Cup.draw(edit self, sample: Sample) {
     @saw_blood = @saw_blood or sample.has_blood
   }
 
-  @seconds += 1
+  @seconds_on += 1
   @low_seconds = if sample.grams < fade_flow { @low_seconds + 1 } else { 0 }
   if @low_seconds >= fade_seconds {
     @state = :done
-  } else if @seconds >= max_seconds_on {
+  } else if @seconds_on >= max_seconds_on {
     @state = :timed_out
   }
 }
