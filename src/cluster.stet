@@ -14,6 +14,13 @@ pub fn Cluster.is_complete(self) -> Bool { @cups.all(cup => cup.state is :done) 
 
 pub fn Cluster.grams(self) -> Grams { @cups.sum(cup => cup.grams) }
 
+// What it should be one second later.
+pub spec fn Cluster.after_sensing(self, signals: [Signal; 4]) -> Cluster {
+  var after = self
+  _ = after.sense(signals)
+  after
+}
+
 // Takes in one second, and returns what went wrong with each cup.
 pub fn Cluster.sense(edit self, signals: [Signal; 4]) -> [Mishap?; 4] {
   claim every i in 0..4 { @cups[i].samples == (old @cups[i]).samples_after(signals[i]) }

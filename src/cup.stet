@@ -55,6 +55,11 @@ pub type Cup {
     @samples.any(sample => sample.grams > 0 and sample.conductivity == peak)
   }
 
+  // A quarter is only taken for empty if its last ten seconds really were low.
+  claim @state is not :done or @low_seconds == 10
+  claim 0 <= @low_seconds <= @samples.size and (@low_seconds < 10 or @state is :done)
+  claim every i, sample in @samples { i < @samples.size - @low_seconds or sample.grams < 2 }
+
   // It gets three attempts, and milks the teat for 15 minutes at most, over all of them.
   claim @attempts <= 3 and (@state is not :waiting or @attempts < 3)
   claim @seconds_on == @samples.size
@@ -94,9 +99,9 @@ pub fn Cup.sense(edit self, signal: Signal) -> Mishap? {
       and (@state is :done) == (@low_seconds >= 10)
   }
 
-  // It's never pulled off a teat that's still flowing, until the time limit.
-  claim if old @state is :on and signal is :milk(sample) and sample.grams >= 2 {
-    @state is :on or @samples.size == 900
+  // It's never pulled off a teat whose flow hasn't faded, until the time limit.
+  claim if old @state is :on and signal is :milk(_) {
+    @state is :on | :done or (@state is :timed_out and @samples.size == 900)
   }
 
   // Nor does it time out early.
@@ -119,7 +124,7 @@ pub fn Cup.sense(edit self, signal: Signal) -> Mishap? {
 }
 
 fn Cup.enter(edit self, state: CupState) {
-  require not @state.has_ended
+  require not @state.has_ended and state is not :done
   require state is not :waiting or @attempts < max_attempts
 
   @state = state

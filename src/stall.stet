@@ -207,6 +207,18 @@ pub fn Stall.tick(edit self, signals: [Signal; 4], now: Time, edit events: List<
     }
   }
 
+  // A milking goes on until its last cup is off, and is complete exactly when all four are done.
+  claim if old @phase is :milking(visit) {
+    cluster = visit.cluster.after_sensing(signals)
+    if cluster.cups.any(cup => cup.state is :waiting | :attaching | :on) {
+      @phase is :milking(later) and identical(later.cluster, cluster)
+    } else {
+      @phase is not :milking(_)
+        and events.last() is some(:milked(milking))
+        and milking.is_complete == cluster.cups.all(cup => cup.state is :done)
+    }
+  }
+
   // Her record takes in the milking that's reported, as of the moment that she came in.
   claim if old @phase is :milking(visit) and @phase is not :milking(_) {
     events.last() is some(:milked(milking))
