@@ -24,6 +24,7 @@ pub type Cow {
   pub readonly baselines: [Baseline; 4],
 }
   claim every method except [record_milking] { @has_same_past(old self) }
+  claim every method except [apply] { @has_same_permission(old self) }
 
 // Whether two records hold the same about her milkings.
 pub spec fn Cow.has_same_past(self, other: Cow) -> Bool {
@@ -31,6 +32,11 @@ pub spec fn Cow.has_same_past(self, other: Cow) -> Bool {
     and @emptied_at == other.emptied_at
     and @forecasts == other.forecasts
     and @baselines == other.baselines
+}
+
+// Whether two records say the same about when she may be milked.
+pub spec fn Cow.has_same_permission(self, other: Cow) -> Bool {
+  @permission == other.permission and @is_blocked == other.is_blocked
 }
 
 pub fn Cow.new(history: [QuarterHistory; 4], emptied_at: Time) -> Cow {
@@ -51,6 +57,7 @@ pub fn Cow.apply(edit self, setting: Setting) {
 }
 
 pub fn Cow.standing(self, now: Time) -> Standing {
+  claim result.permission == @permission and result.is_blocked == @is_blocked
   claim result.elapsed == now - @emptied_at and result.is_incomplete == @is_incomplete
   claim result.expected_yield == @forecasts.sum(forecast => forecast.milk_at(now))
 

@@ -83,6 +83,14 @@ pub type Stall {
     }
   }
 
+  // **Admission.** Only `greet` lets a cow in, and only `apply` changes her permission or block.
+  claim every pub method except [greet] { @phase is not :milking(_) or old @phase is :milking(_) }
+  claim every pub method except [apply] {
+    every id, cow in old @cows {
+      @cows.get(id) is some(later) and later.has_same_permission(cow)
+    }
+  }
+
   // **Feed.** A cow is only fed as she's greeted, and only `apply` changes her allowance.
   claim every pub method except [greet] {
     every id: CowId, date: Int { eaten_on(@cows, id, date) == eaten_on(old @cows, id, date) }
