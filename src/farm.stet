@@ -4,7 +4,7 @@ import shared_state { SharedState, Visitor }
 import ./cow { Cow, Setting }
 import ./cup { Signal }
 import ./events { Event, feed_in, milk_in }
-import ./herd { Herd, HerdSize }
+import ./herd { Herd, HerdSize, is_ahead, is_waiting, keeps_place }
 import ./journal { Journal }
 import ./overdue { Watch }
 import ./routing { Destination }
@@ -100,6 +100,23 @@ spec fn accounts_for(events: [Event], before: Stall, after: Stall, now: Time) ->
 fn open_gate(edit stall: Stall, edit herd: Herd, now: Time, edit events: List<Event>) {
   claim if (old events).is_empty() { accounts_for(events, old stall, stall, now) }
 
+  // **The queue.** The cow who is reported is the one at the front, and only she leaves the queue.
+  // If nobody is reported, nobody was waiting.
+  spec before = (old herd).animals
+  claim if (old events).is_empty() {
+    match events.last() {
+      some(:admitted(id, _, _, _) | :released(id, _)) => is_waiting(before, id, now)
+        and not is_waiting(herd.animals, id, now)
+        and every other: CowId {
+          not is_ahead(before, other, id)
+            and (other == id or keeps_place(before, herd.animals, other))
+        }
+      else => every id: CowId {
+        not is_waiting(before, id, now) and keeps_place(before, herd.animals, id)
+      }
+    }
+  }
+
   id = herd.next_at_gate(now) else return
   stall.greet(id, now, edit events)
   if stall.phase is :milking(_) { herd.begin_milking(id, now) }
@@ -107,6 +124,7 @@ fn open_gate(edit stall: Stall, edit herd: Herd, now: Time, edit events: List<Ev
 
 fn run_stall(edit stall: Stall, edit herd: Herd, now: Time, edit events: List<Event>) {
   claim if (old events).is_empty() { accounts_for(events, old stall, stall, now) }
+  claim every id: CowId { keeps_place((old herd).animals, herd.animals, id) }
 
   signals: [Signal; 4] = if stall.phase is :milking(visit) {
     herd.respond(visit.cow, visit.cluster.actions())

@@ -24,15 +24,15 @@ claim every a: Animal, b: Animal {
   if a.arrives_at < b.arrives_at { a.place() < b.place() }
 }
 
-spec fn is_waiting(animals: Map<CowId, Animal>, id: CowId, now: Time) -> Bool {
+pub spec fn is_waiting(animals: Map<CowId, Animal>, id: CowId, now: Time) -> Bool {
   animals.get(id) is some(animal) and animal.arrives_at <= now
 }
 
-spec fn is_ahead(animals: Map<CowId, Animal>, id: CowId, other: CowId) -> Bool {
+pub spec fn is_ahead(animals: Map<CowId, Animal>, id: CowId, other: CowId) -> Bool {
   animals.get(id) is some(a) and animals.get(other) is some(b) and a.place() < b.place()
 }
 
-spec fn keeps_place(before: Map<CowId, Animal>, after: Map<CowId, Animal>, id: CowId) -> Bool {
+pub spec fn keeps_place(before: Map<CowId, Animal>, after: Map<CowId, Animal>, id: CowId) -> Bool {
   before.get(id)?.place() == after.get(id)?.place()
 }
 
