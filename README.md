@@ -74,7 +74,8 @@ weights are in grams. Cows are numbered from 1, and the teats are `lf`, `rf`, `l
 
 The errors are `args` (too many or too few), `bad` (malformed or out of range) and `missing` (no
 such cow, or no such event yet). The server closes the connection after `unknown` (not a command),
-`long` (over 256 bytes), `full` (too many clients), or ten idle minutes.
+`long` (over 256 bytes), `full` (too many clients), ten idle minutes, or 30 seconds of waiting for
+the rest of a line.
 
 ## What's proved
 These hold for every input on which the program doesn't panic.

@@ -72,6 +72,17 @@ test "a command that's cut off by a dropped connection isn't run" {
   })
 }
 
+test "a half-sent line closes the connection after 30 seconds, and silence after ten minutes" {
+  (bytes, limit) = each(("HOLD 1", 30s), ("", 10m))
+  with_server(() => {
+    expect send("client", "HOLD 2") == "OK"
+    expect not write_bytes("client", bytes, limit - 2s).is_closed()
+    reply = write_bytes("client", "", 4s)
+    expect reply.is_closed() and reply.bytes() == ""
+    expect field(send("other", "COW 1"), "hold") == "no"
+  })
+}
+
 test "clients that advance the clock at once each move it by their own step" {
   with_server(() => {
     replies = simulate(only: [], () => tasks.map_index(3, i => send("client-{i}", "ADVANCE 10")))
