@@ -1,5 +1,17 @@
 # Notes
 
+## Open questions
+- **Should every overdue spell raise an alert, however short?** Alerts are checked once a minute, so
+  a cow who becomes overdue in the last seconds of her milking may get none, and a `BLOCK` and
+  `UNBLOCK` within a minute raises no second one. `OVERDUE` is exact. Checking every second would
+  catch the first, but would change when alerts come, and slow a large herd's clock.
+- **Should a milking after more than 24 hours be able to raise a cow's expected yield?** It can't
+  now. So if an illness takes her daily rate below her `min_yield`, and `overdue_after` is a day or
+  more, she's released as `low_yield` and goes overdue every time, even once she has recovered. It
+  lasts until her permission is changed, and can't happen with the starting one.
+- **Does a kick restart a cup's 15 minutes?** It's taken not to, which spares the teat. Restarting
+  them would finish a few more milkings, but could keep a cup on a teat for 45 minutes.
+
 ## Rules that must always hold
 1. Milk from a cow on hold never reaches the main tank, even if the hold begins or ends while she's
    being milked.

@@ -95,15 +95,16 @@ These hold for every input on which the program doesn't panic.
 - **Feed.** No portion takes a cow's total for the calendar day past her allowance at that moment.
   Only an admission feeds a cow, and the feed that it reports is exactly what she gets.
 - **Admission.** A cow is admitted exactly when she isn't blocked, and she's incompletely milked,
-  overdue, or at both her minimum interval and her minimum yield. A milking is complete only if all
-  four cups are `done`. A release gives the true reason.
+  overdue, or at both her minimum interval and her minimum yield. A release gives the true reason.
+  Only a request changes her permission or her block.
 - **Elapsed time and expected yield.** Her time counts from the start of her last complete milking.
   Her expected yield is the sum of her quarters', each of which fills steadily up to a day's milk,
   keeps what a cup left behind, and learns its rate as NOTES.md says. Only the end of one of her own
   milkings changes what these are worked out from, and it takes in the yields that are reported.
 - **Cups.** What happens to a cup that's milking depends on its own sensors alone. It's `done`
-  exactly when its flow has stayed low for ten seconds, and isn't taken off a flowing teat before
-  its time limit.
+  exactly when its flow has stayed low for ten seconds. Otherwise it's only taken off after 15
+  minutes on the teat, and it never milks for longer, even after a kick. A milking goes on until its
+  last cup is off, and is complete exactly when all four are `done`.
 - **Overdue alerts.** A check raises one alert for each cow who is overdue and wasn't at the check
   before, and none for the others. That it's run every minute, and `OVERDUE`, are only tested.
 - **The queue.** A fetched cow joins behind every cow who is waiting, and ahead of any who wanders
