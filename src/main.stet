@@ -7,9 +7,11 @@ import ./commands
 import ./farm { Farm, Shared }
 import ./herd { HerdSize }
 import ./pace { Speed }
+import ./stall { Stall }
 import ./talk
 
 // A setting, such as a hold, only ever comes from a client's line.
+claim never uses Stall.apply except [Farm.apply]
 claim never uses Farm.apply except [commands.run]
 claim never uses commands.run except [talk.respond]
 
