@@ -316,3 +316,61 @@ test "a cow who is fetched all day long gets no more than her allowance" {
   admissions = events_named(edit farm, "admitted")
   expect admissions.size > 300 and admissions.sum(line => number(line, "feed")) == 6_000
 }
+
+fn pass_days(edit farm: Farm, days: Int) {
+  for _ in 0..days { send_all(edit farm, ["ADVANCE 86400"]) }
+}
+
+fn set_udder_health(edit farm: Farm, health: Str) {
+  for teat in ["lf", "rf", "lr", "rr"] { send_all(edit farm, ["HEALTH 1 {teat} {health}"]) }
+}
+
+// One cow, who has just been cured of a week's mastitis.
+fn farm_after_illness() -> Farm {
+  var farm = Farm(1, 1)
+  set_udder_health(edit farm, "mastitis")
+  pass_days(edit farm, 7)
+  set_udder_health(edit farm, "healthy")
+  farm
+}
+
+// Runs the farm, and returns the time, the verdict and the expected yield of each admission.
+fn admissions_over(edit farm: Farm, days: Int) -> List<(Int, Text, Int)> {
+  seen = farm.journal.last_id
+  pass_days(edit farm, days)
+  events_after(edit farm, seen)
+    .filter(line => field(line, "event") == "admitted")
+    .map(line => (number(line, "time"), field(line, "verdict"), number(line, "expected")))
+}
+
+test "a cured cow who is milked once a day is expected to give more" {
+  var farm = farm_after_illness()
+  send_all(edit farm, ["PERMIT 1 86400 0 129600"])
+  admissions = admissions_over(edit farm, 30).map(((time, _, expected)) => (time, expected))
+  expect admissions[..4]
+    == [(683_279, 24_021), (773_188, 27_125), (860_646, 29_363), (950_413, 31_132)]
+  expect admissions.last() == (3_132_869, 36_188)
+}
+
+test "a cured cow stops being turned away with a full udder" {
+  var farm = farm_after_illness()
+  send_all(edit farm, ["PERMIT 1 21600 27375 129600"])
+  expect admissions_over(edit farm, 4)
+    == [(727_647, "overdue", 24_021), (859_134, "overdue", 27_125), (942_165, "due", 28_302)]
+}
+
+test "a sick cow who is milked once a day is expected to give less" {
+  var farm = Farm(1, 1)
+  send_all(edit farm, ["PERMIT 1 86400 0 129600"])
+  set_udder_health(edit farm, "mastitis")
+  admissions = admissions_over(edit farm, 20).map(((time, _, expected)) => (time, expected))
+  expect admissions[..3] == [(71_822, 36_500), (166_447, 33_322), (254_298, 31_875)]
+  expect admissions.last() == (1_693_384, 24_610)
+}
+
+test "a month in which no cow waits a day ends as it always has for its seed" {
+  var farm = Farm(50, 1)
+  pass_days(edit farm, 30)
+  expect send(edit farm, "STATUS")
+    == "OK time=2592000 last_event=35284 queue=0 tank=45479359 drain=0 bucket=1217994 state=idle"
+}
