@@ -21,8 +21,9 @@ fn Estimate.after_cup(self, began_at: Int, cup: Str) -> Estimate {
   }
 
   var per_day = @per_day
-  if @was_emptied and 14_400 <= interval <= 86_400 {
-    per_day += (grams * 86_400 / interval - per_day).floor_div(4)
+  if @was_emptied and interval >= 14_400 {
+    measured = if interval > 86_400 { grams } else { grams * 86_400 / interval }
+    per_day += (measured - per_day).floor_div(4)
   }
 
   Estimate { per_day, since: began_at }
@@ -239,7 +240,14 @@ fn Auditor.check_milking(edit self, line: Str) {
   if not record.is_incomplete { record.emptied_at = visit.began_at }
   for cup in visit.cups {
     edit estimate = record.estimates[teats.find(field(cup, "teat")) else panic("no such teat")]
-    estimate = estimate.after_cup(visit.began_at, cup)
+    after = estimate.after_cup(visit.began_at, cup)
+    if visit.began_at - estimate.since > 86_400 {
+      @met.add("{field(cup, "result")} after a day")
+      if after.per_day > estimate.per_day { @met.add("rise after a day") }
+      if after.per_day < estimate.per_day { @met.add("fall after a day") }
+    }
+
+    estimate = after
   }
 }
 
@@ -256,8 +264,9 @@ fn Auditor.check_finding(edit self, line: Str, teat: Str, healths: [Text]) {
   }
 }
 
-// Sends a random request about one cow, and notes what it means.
-fn Auditor.meddle(edit self, edit farm: Farm, edit rng: Rng) {
+// Sends a random request about one cow, and notes what it means. A permission's times are multiples
+// of `permit_step`.
+fn Auditor.meddle(edit self, edit farm: Farm, edit rng: Rng, permit_step: Int = 3_600) {
   cow = rng.between(1, @records.size)
   edit record = @records.get(cow) else panic("no such cow")
   request: Text = match rng.below(6) {
@@ -270,9 +279,9 @@ fn Auditor.meddle(edit self, edit farm: Farm, edit rng: Rng) {
       "{if record.is_blocked { "BLOCK" } else { "UNBLOCK" }} {cow}"
     }
     2 => {
-      record.min_interval = 3_600 * rng.below(5)
+      record.min_interval = permit_step * rng.below(5)
       record.min_yield = 2_000 * rng.below(5)
-      record.overdue_after = record.min_interval + 3_600 * rng.below(5)
+      record.overdue_after = record.min_interval + permit_step * rng.below(5)
       "PERMIT {cow} {record.min_interval} {record.min_yield} {record.overdue_after}"
     }
     3 => {
@@ -334,6 +343,32 @@ test "the rules hold for a herd that's left alone" {
   }
 
   expect ["due", "too_soon", "low_yield"].all(verdict => auditor.met.has(verdict))
+}
+
+test "the rules hold for cows whose permissions and blocks keep them waiting for days" {
+  seed = each(0..3)
+  var farm = Farm(4, seed), rng = random.stream(seed, 1)
+  var auditor = Auditor(edit farm)
+  for _ in 0..80 {
+    for _ in 0..4 { auditor.meddle(edit farm, edit rng, permit_step: 43_200) }
+    send_all(edit farm, ["ADVANCE {rng.below(86_401)}"])
+    auditor.catch_up(edit farm)
+    for cow in 1..=4 { auditor.check_cow(edit farm, cow) }
+  }
+
+  expect ["rise", "fall", "failed"].all(case => auditor.met.has("{case} after a day"))
+}
+
+test "the rules hold for cows whom a crowded stall keeps waiting for over a day" {
+  var farm = Farm(200, 1)
+  var auditor = Auditor(edit farm)
+  for _ in 0..4 {
+    send_all(edit farm, ["ADVANCE 86400"])
+    auditor.catch_up(edit farm)
+  }
+
+  for cow in 1..=200 { auditor.check_cow(edit farm, cow) }
+  expect ["fall", "timed_out"].all(case => auditor.met.has("{case} after a day"))
 }
 
 test "the rules hold for any seed" (seed: Int) { _ = audit(2, seed, 40) }

@@ -55,6 +55,14 @@ pub fn Forecast.record(edit self, now: Time, grams: Grams, was_emptied: Bool) {
   // Milk that the robot failed to take is still expected, and none that it took.
   claim @milk_at(now) == if was_emptied { 0 } else { max((old self).milk_at(now) - grams, 0) }
 
+  // The estimate never goes stale. However long she waited, the same wait is next expected to give
+  // a quarter of the way from what was expected to what she gave, to within two grams.
+  spec wait = now - old @milked_at
+  claim if was_emptied and old @left_behind is none and wait >= 4 * 3_600 {
+    before = (old self).milk_at(now)
+    (4 * (@milk_at(now + wait) - before) - (grams - before)).abs() <= 4 * 2
+  }
+
   interval = now - @milked_at
   if was_emptied and @left_behind is none and min_learning_interval <= interval <= day {
     @daily_yield = (3 * @daily_yield + grams * day / interval) / 4
