@@ -5,10 +5,6 @@
   a cow who becomes overdue in the last seconds of her milking may get none, and a `BLOCK` and
   `UNBLOCK` within a minute raises no second one. `OVERDUE` is exact. Checking every second would
   catch the first, but would change when alerts come, and slow a large herd's clock.
-- **Should a milking after more than 24 hours be able to raise a cow's expected yield?** It can't
-  now. So if an illness takes her daily rate below her `min_yield`, and `overdue_after` is a day or
-  more, she's released as `low_yield` and goes overdue every time, even once she has recovered. It
-  lasts until her permission is changed, and can't happen with the starting one.
 - **Does a kick restart a cup's 15 minutes?** It's taken not to, which spares the teat. Restarting
   them would finish a few more milkings, but could keep a cup on a teat for 45 minutes.
 
@@ -26,6 +22,9 @@
    joined in the same farm second.
 9. The same seed, with the same requests in the same order at the same farm times, gives the same
    run.
+10. A cow's expected yield follows what her emptied quarters really give, up or down, however far
+    apart her milkings are.
+11. A cup that failed or timed out never changes its quarter's daily rate.
 
 ## Other rules
 - An incompletely milked cow may return at once: unless she's blocked, she's admitted on her next
@@ -52,8 +51,11 @@
   of the way to that milking's highest reading.
 - A quarter is expected to fill at a steady daily rate from the start of its last milking, on top of
   what an unfinished cup left, up to one day's milk.
-- That rate is learned only between two milkings that emptied the quarter and began 4 to 24 hours
-  apart. It then moves a quarter of the way to the rate that was measured.
+- That rate is learned only between two successive milkings that both emptied the quarter and began
+  4 hours or more apart. It then moves a quarter of the way to the rate that was measured, up or
+  down, and is rounded down.
+- An interval of more than 24 hours counts as exactly 24, whatever made it long, so the measured
+  rate is then just what the quarter gave.
 - A rinse takes 3 minutes, and a released cow takes 20 seconds to walk through.
 - Cows who wander up in the same second join the queue lowest number first, and ahead of any cow
   who is fetched in that second.

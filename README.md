@@ -77,6 +77,10 @@ such cow, or no such event yet). The server closes the connection after `unknown
 `long` (over 256 bytes), `full` (too many clients), ten idle minutes, or 30 seconds of waiting for
 the rest of a line.
 
+A cow's `expected` yield is learned from what each of her quarters gives, between two successive
+milkings that both emptied it and began 4 hours or more apart. So a quarter that is never emptied
+twice running keeps its old rate, and so does one that's always milked again within 4 hours.
+
 ## What's proved
 These hold for every input on which the program doesn't panic.
 - **Holds.** The tank gets milk only as a milking ends, and never if the cow was on hold at any
@@ -101,6 +105,8 @@ These hold for every input on which the program doesn't panic.
   Her expected yield is the sum of her quarters', each of which fills steadily up to a day's milk,
   keeps what a cup left behind, and learns its rate as NOTES.md says. Only the end of one of her own
   milkings changes what these are worked out from, and it takes in the yields that are reported.
+  When a quarter is emptied twice running, 4 hours or any longer time apart, what it's expected to
+  give after that same wait moves a quarter of the way to what it gave, to within two grams.
 - **Cups.** What happens to a cup that's milking depends on its own sensors alone. It's `done`
   exactly when its flow has stayed low for ten seconds. Otherwise it's only taken off after 15
   minutes on the teat, and it never milks for longer, even after a kick. A milking goes on until its

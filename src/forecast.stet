@@ -28,8 +28,15 @@ pub spec fn Forecast.follows(
   was_emptied: Bool,
 ) -> Bool {
   interval = now - earlier.milked_at
-  is_learning = was_emptied and earlier.left_behind is none and 4 * 3_600 <= interval <= 86_400
-  rate = if is_learning { grams * 86_400 / interval } else { earlier.daily_yield }
+  is_learning = was_emptied and earlier.left_behind is none and interval >= 4 * 3_600
+  rate = if not is_learning {
+    earlier.daily_yield
+  } else if interval > 86_400 {
+    grams
+  } else {
+    grams * 86_400 / interval
+  }
+
   @milked_at == now
     and @daily_yield == (3 * earlier.daily_yield + rate) / 4
     and (@left_behind is none) == was_emptied
@@ -63,8 +70,8 @@ pub fn Forecast.record(edit self, now: Time, grams: Grams, was_emptied: Bool) {
     (4 * (@milk_at(now + wait) - before) - (grams - before)).abs() <= 4 * 2
   }
 
-  interval = now - @milked_at
-  if was_emptied and @left_behind is none and min_learning_interval <= interval <= day {
+  interval = min(now - @milked_at, day)  // A full quarter makes no more milk.
+  if was_emptied and @left_behind is none and interval >= min_learning_interval {
     @daily_yield = (3 * @daily_yield + grams * day / interval) / 4
   }
 
