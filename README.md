@@ -106,7 +106,8 @@ These hold for every input on which the program doesn't panic.
   keeps what a cup left behind, and learns its rate as NOTES.md says. Only the end of one of her own
   milkings changes what these are worked out from, and it takes in the yields that are reported.
   When a quarter is emptied twice running, 4 hours or any longer time apart, what it's expected to
-  give after that same wait moves a quarter of the way to what it gave, to within two grams.
+  give after that same wait moves a quarter of the way to what it gave, to within two grams. A
+  cup that failed or timed out never changes its quarter's daily rate.
 - **Cups.** What happens to a cup that's milking depends on its own sensors alone. It's `done`
   exactly when its flow has stayed low for ten seconds. Otherwise it's only taken off after 15
   minutes on the teat, and it never milks for longer, even after a kick. A milking goes on until its

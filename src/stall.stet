@@ -235,6 +235,14 @@ pub fn Stall.tick(edit self, signals: [Signal; 4], now: Time, edit events: List<
       and is_recorded(milking, visit.began_at, before, after)
   }
 
+  // A cup that failed or timed out never changes its quarter's daily rate.
+  claim if old @phase is :milking(visit) and (old @cows).get(visit.cow) is some(before) {
+    @cows.get(visit.cow) is some(after)
+      and every i, cup in visit.cluster.after_sensing(signals).cups {
+        cup.state is :done or after.forecasts[i].daily_yield == before.forecasts[i].daily_yield
+      }
+  }
+
   // No other event reports any milk, and none reports feed.
   claim every to: Destination {
     milk_in(events, to) - milk_in(old events, to) == @totals.at(to) - (old @totals).at(to)
