@@ -1,12 +1,7 @@
 # Notes
 
 ## Open questions
-- **Should every overdue spell raise an alert, however short?** Alerts are checked once a minute, so
-  a cow who becomes overdue in the last seconds of her milking may get none, and a `BLOCK` and
-  `UNBLOCK` within a minute raises no second one. `OVERDUE` is exact. Checking every second would
-  catch the first, but would change when alerts come, and slow a large herd's clock.
-- **Does a kick restart a cup's 15 minutes?** It's taken not to, which spares the teat. Restarting
-  them would finish a few more milkings, but could keep a cup on a teat for 45 minutes.
+None.
 
 ## Rules that must always hold
 1. Milk from a cow on hold never reaches the main tank, even if the hold begins or ends while she's
@@ -32,7 +27,8 @@
 - A cow is overdue by the time since her last *complete* milking, so one with a teat that keeps
   failing is reported. She stays overdue until a complete milking has ended.
 - The overdue alert is checked once a farm minute, and is raised once each time she becomes overdue.
-  A change that's undone between two checks, such as a `BLOCK` and an `UNBLOCK`, isn't seen.
+  A spell that falls between two checks raises none, and a change that's undone between two, such as
+  a `BLOCK` and an `UNBLOCK`, isn't seen. `OVERDUE` is exact.
 - A milking that's under way isn't stopped by `BLOCK`, and a hold doesn't recall milk that has
   already been sent.
 - Only an admitted cow is fed, with one portion of at most 4,000 grams as she comes in.
@@ -43,8 +39,8 @@
 - If her allowance is lowered below what she has eaten, she gets no more that day.
 - One arm attaches the cups in turn. An attempt takes 10 seconds, and a cup gets three in all,
   counting those after a kick.
-- A cup comes off after 10 seconds under 2 grams a second. After 15 minutes on the teat, counting
-  the time before any kick, it comes off anyway, which makes the milking incomplete.
+- A cup comes off after 10 seconds under 2 grams a second. After 15 minutes on the teat in all, it
+  comes off anyway, which makes the milking incomplete. A kick doesn't restart those minutes.
 - Milk is unusual if any second of any quarter's flow has blood, or a conductivity 15% or more over
   that quarter's own normal. The whole milking then goes to the bucket, or to the drain if she's held.
 - A quarter's normal conductivity follows its normal milk only: each such milking moves it an eighth
