@@ -4,15 +4,17 @@
 None.
 
 ## Rules that must always hold
-1. Milk from a cow on hold never reaches the main tank, even if the hold begins or ends while she's
-   being milked.
-2. Milk that looks unusual for its cow never reaches the main tank, and all other milk does.
+1. Milk never reaches the main tank if its cow was on hold at any moment from her admission until it
+   left the jar.
+2. Milk that looks unusual for its cow never reaches the main tank. All other milk that isn't held
+   does, in the first second in which the tank can take it.
 3. After any diverted milk, the line is rinsed in full before the next cow comes in.
 4. No cow gets more than her daily feed allowance, however often she visits.
 5. A cow who is due is milked, and one who isn't is released. An incompletely milked cow may return
    early, and an overdue cow is never turned away.
 6. Each cup comes off when its own flow fades, whatever the other three are doing.
-7. The reports add up: every gram of milk is in one milking's report and at one destination.
+7. The reports add up: every gram of milk is in one milking's report, and in just one place: the jar,
+   the drain, the bucket, or one load, under the cow who gave it.
 8. No cow passes the gate before one who was already waiting when she joined the queue, even if they
    joined in the same farm second.
 9. The same seed, with the same requests in the same order at the same farm times, gives the same
@@ -20,6 +22,9 @@ None.
 10. A cow's expected yield follows what her emptied quarters really give, up or down, however far
     apart her milkings are.
 11. A cup that failed or timed out never changes its quarter's daily rate.
+12. The tank never holds more than its capacity, and takes no milk while it's being washed.
+13. A collected load never changes.
+14. No cow passes the gate while milk waits in the jar.
 
 ## Other rules
 - An incompletely milked cow may return at once: unless she's blocked, she's admitted on her next
@@ -53,9 +58,14 @@ None.
 - An interval of more than 24 hours counts as exactly 24, whatever made it long, so the measured
   rate is then just what the quarter gave.
 - A rinse takes 3 minutes, and a released cow takes 20 seconds to walk through.
+- Milk only leaves the jar as the clock runs. So a `CAPACITY` that makes room sends it in the next
+  second, and not at all if it's undone, or the cow is put on hold, before then.
+- `COLLECT` leaves the jar's milk for the next load. During a wash the tank is empty, so `COLLECT` is
+  `ERR empty` and the wash isn't restarted.
+- A `LOAD` whose number has a sign, or is too large for 64 bits, is `ERR bad`, as for a cow's number.
 - Cows who wander up in the same second join the queue lowest number first, and ahead of any cow
   who is fetched in that second.
 - Quarters also get troubles by chance, which pass in a few days. One set by `HEALTH` lasts until
   it's changed.
-- Nothing is saved across a restart, which makes a new farm from the seed, with an empty tank and no
-  holds.
+- Nothing is saved across a restart, which makes a new farm from the seed, with an empty tank that has
+  no limit, no collected loads and no holds.
