@@ -48,6 +48,7 @@ weights are in grams. Cows are numbered from 1, and the teats are `lf`, `rf`, `l
 | `HERD` | A listing of the same for every cow. |
 | `OVERDUE` | A listing of the overdue cows, with the longest wait first. |
 | `EVENTS id` | A listing of up to 1,000 events after that id. Start with 0. The latest 100,000 are kept, so a gap in the ids means that you've missed some. |
+| `LOAD n` | A listing of the cows whose milk is in that load, lowest number first, each with her `milkings` and `yield`. A milking of 0 grams isn't counted. |
 
 | To set | Effect |
 |-|-|

@@ -22,6 +22,12 @@ test "a rejected request is told why, and changes nothing" {
     ("BLOCK 4", "missing"),
     ("FETCH 4", "missing"),
     ("EVENTS 1", "missing"),
+    ("LOAD", "args"),
+    ("LOAD 1 1", "args"),
+    ("LOAD x", "bad"),
+    ("LOAD -1", "bad"),
+    ("LOAD 0", "missing"),
+    ("LOAD 2", "missing"),
   ] {
     expect send(edit farm, line) == "ERR {rejection}"
   }
@@ -373,4 +379,7 @@ test "a month in which no cow waits a day ends as it always has for its seed" {
   pass_days(edit farm, 30)
   expect send(edit farm, "STATUS")
     == "OK time=2592000 last_event=35284 queue=0 tank=45479359 drain=0 bucket=1217994 state=idle"
+
+  shares = send(edit farm, "LOAD 1").lines()[1..].map(line => number(line, "yield"))
+  expect shares.size == 50 and shares.sum() == 45_479_359
 }

@@ -9,6 +9,7 @@ import ./journal { Journal }
 import ./overdue { Watch }
 import ./routing { Destination }
 import ./stall { eaten_on, is_held, Stall }
+import ./tank { Tank }
 import ./units { CowId, minute, Seconds, Time }
 
 const events_kept = 100_000
@@ -19,6 +20,7 @@ pub type Farm {
   pub readonly now: Time = 0,
   pub herd: Herd,
   pub readonly stall: Stall,
+  pub readonly tank: Tank = Tank(),
   pub readonly journal: Journal = Journal(events_kept),
   watch: Watch = Watch(),
 }
@@ -73,7 +75,7 @@ inline fn Farm.pass_second(edit self) {
   if @stall.phase is :idle {
     open_gate(edit @stall, edit @herd, @now, edit events)
   } else {
-    run_stall(edit @stall, edit @herd, @now, edit events)
+    run_stall(edit @stall, edit @tank, edit @herd, @now, edit events)
   }
 
   if @now % minute == 0 { @watch.check(@stall.cows, @now, edit events) }
@@ -122,7 +124,13 @@ fn open_gate(edit stall: Stall, edit herd: Herd, now: Time, edit events: List<Ev
   if stall.phase is :milking(_) { herd.begin_milking(id, now) }
 }
 
-fn run_stall(edit stall: Stall, edit herd: Herd, now: Time, edit events: List<Event>) {
+fn run_stall(
+  edit stall: Stall,
+  edit tank: Tank,
+  edit herd: Herd,
+  now: Time,
+  edit events: List<Event>,
+) {
   claim if (old events).is_empty() { accounts_for(events, old stall, stall, now) }
   claim every id: CowId { keeps_place((old herd).animals, herd.animals, id) }
 
@@ -132,5 +140,5 @@ fn run_stall(edit stall: Stall, edit herd: Herd, now: Time, edit events: List<Ev
     [:nothing; 4]
   }
 
-  stall.tick(signals, now, edit events)
+  stall.tick(signals, now, edit tank, edit events)
 }

@@ -10,13 +10,13 @@ pub type Rejection =
   | unknown  // There's no such command.
   | args     // It has the wrong number of arguments.
   | bad      // An argument is malformed or out of range.
-  | missing  // There's no such cow, or no such event yet.
+  | missing  // There's no such cow or load, or no such event yet.
 
 // Other clients wait while the farm advances, so one request can only take it this far.
 pub type Step = Int where 0 <= it <= day
 
 pub type Request = query(Query) | command(Command)
-pub type Query = cow(CowId) | herd | overdue | status | events(after: Int)
+pub type Query = cow(CowId) | herd | overdue | status | events(after: Int) | load(number: Int)
 
 pub type Command =
   | set(CowId, Setting)
@@ -49,6 +49,7 @@ pub fn parse(line: [u8]) -> Request {
     ["OVERDUE"] => :query(:overdue)
     ["STATUS"] => :query(:status)
     ["EVENTS", after] => :query(:events(parse_number(after)))
+    ["LOAD", number] => :query(:load(parse_number(number)))
     ["PERMIT", cow, interval, grams, overdue] =>
       set(cow, :permission(parse_permission(interval, grams, overdue)))
     ["BLOCK", cow] => set(cow, :blocked(true))
@@ -67,7 +68,7 @@ pub fn parse(line: [u8]) -> Request {
 
 fn is_command(word: Str) -> Bool {
   word is "COW" | "HERD" | "OVERDUE" | "STATUS" | "EVENTS" | "PERMIT" | "BLOCK" | "UNBLOCK" | "HOLD"
-    | "UNHOLD" | "FEED" | "ADVANCE" | "FETCH" | "HEALTH"
+    | "UNHOLD" | "FEED" | "ADVANCE" | "FETCH" | "HEALTH" | "LOAD"
 }
 
 fn set(cow: Str, setting: Setting) -> Request { :command(:set(parse_cow(cow), setting)) }

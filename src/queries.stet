@@ -2,6 +2,7 @@
 import ./cow { Cow }
 import ./events { yes_or_no }
 import ./farm { Farm }
+import ./load { Load }
 import ./protocol { Query, Rejection }
 import ./stall { Phase }
 import ./units { CowId, Quarter, Time }
@@ -16,6 +17,7 @@ pub fn run(farm: Farm, query: Query) -> Text {
     :overdue => listing(overdue_lines(farm))
     :status => "OK {status_line(farm)}"
     :events(after) => listing(event_lines(farm, after))
+    :load(number) => listing(load_lines(farm.tank.find_load(number) else fail Rejection.missing))
   }
 }
 
@@ -73,4 +75,11 @@ fn event_lines(farm: Farm, after: Int) -> List<Text> {
   if after > farm.journal.last_id { fail Rejection.missing }
   farm.journal.after(after, events_per_page)
     .map(entry => "id={entry.id} time={entry.time} {entry.event.line()}")
+}
+
+// The cow with the lowest number comes first.
+fn load_lines(load: Load) -> List<Text> {
+  load.shares.entry_list()
+    .sorted_by(entry => Int(entry.key))
+    .map(entry => "cow={entry.key} milkings={entry.value.milkings} yield={entry.value.grams}")
 }

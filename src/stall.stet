@@ -5,6 +5,7 @@ import ./cup { Signal }
 import ./events { Event, feed_in, milk_in, Milking }
 import ./feed { total_on }
 import ./routing { Destination, Totals }
+import ./tank { Tank }
 import ./units { CowId, map_quarters, minute, Quarter, Seconds, Time }
 
 // How long a released cow takes to walk through.
@@ -184,7 +185,13 @@ pub fn Stall.greet(edit self, id: CowId, now: Time, edit events: List<Event>) {
 }
 
 // Takes in the second that ends at `now`. The signals only matter during a milking.
-pub fn Stall.tick(edit self, signals: [Signal; 4], now: Time, edit events: List<Event>) {
+pub fn Stall.tick(
+  edit self,
+  signals: [Signal; 4],
+  now: Time,
+  edit tank: Tank,
+  edit events: List<Event>,
+) {
   // Milk is only sent when a milking ends, and then exactly as its report says. It goes to the tank
   // unless she was held or the report has a finding.
   claim if old @phase is :milking(visit) and @phase is not :milking(_) {
@@ -279,6 +286,7 @@ pub fn Stall.tick(edit self, signals: [Signal; 4], now: Time, edit events: List<
       edit cow = @cows.get(visit.cow) else panic("only a cow of the herd is admitted")
       milking = report(visit, cow, now)
       cow.record_milking(visit.began_at, visit.cluster)
+      if milking.destination is :tank { tank.fill(visit.cow, visit.cluster.grams()) }
       @totals.add(milking.destination, visit.cluster.grams())
       @phase = if milking.destination is :tank { :idle } else { :rinsing(rinse_seconds) }
       events.push(:milked(milking))

@@ -8,6 +8,7 @@ const clover: CowId = CowId(2)
 // A stall with two cows who are due, each of whose teats gives 1,000 grams in a milking.
 type Rig {
   stall: Stall,
+  tank: Tank = Tank(),
   now: Time = 8 * hour,
   events: List<Event> = [],
   stuck_teat: Int? = none,
@@ -38,7 +39,7 @@ fn Rig.signals(self) -> [Signal; 4] {
 fn Rig.wait(edit self, seconds: Seconds) {
   for _ in 0..seconds {
     @now += 1
-    @stall.tick(@signals(), @now, edit @events)
+    @stall.tick(@signals(), @now, edit @tank, edit @events)
   }
 }
 
