@@ -43,7 +43,7 @@ weights are in grams. Cows are numbered from 1, and the teats are `lf`, `rf`, `l
 
 | To poll | Reply |
 |-|-|
-| `STATUS` | The time, the queue's length, the milk sent to each place, and a `state`: `idle`, `releasing`, `rinsing`, or `milking` with each cup's state and yield. A cup is `waiting`, `attaching`, `on`, or one of the results below. |
+| `STATUS` | The time, the queue's length, the milk sent to each place, and a `state`: `idle`, `releasing`, `rinsing`, `stopped` with the `cow` and the grams in the `jar`, or `milking` with each cup's state and yield. A cup is `waiting`, `attaching`, `on`, or one of the results below. |
 | `COW cow` | Her `verdict` if she came now, the time `elapsed` since her last complete milking began, her `expected` yield, `incomplete`, `hold`, `allowance`, `fed_today`, and her permission. |
 | `HERD` | A listing of the same for every cow. |
 | `OVERDUE` | A listing of the overdue cows, with the longest wait first. |
@@ -56,6 +56,7 @@ weights are in grams. Cows are numbered from 1, and the teats are `lf`, `rf`, `l
 | `BLOCK cow`, `UNBLOCK cow` | A blocked cow is always released, and is never overdue. |
 | `HOLD cow`, `UNHOLD cow` | A held cow is milked as usual, but her milk goes down the drain. |
 | `FEED cow grams` | Her daily allowance, up to 100,000. It starts as 6,000. |
+| `CAPACITY grams` | The most that the tank holds: 50,000 to 100,000,000, or 0 for no limit, as it starts. A limit below its level is `bad`. |
 
 | To steer the simulation | Effect |
 |-|-|
@@ -69,7 +70,8 @@ weights are in grams. Cows are numbered from 1, and the teats are `lf`, `rf`, `l
 | `released` | `cow`, `verdict` (`too_soon`, `low_yield` or `blocked`) |
 | `missed`, `kicked` | `cow`, `teat`, `attempt`. A cup didn't attach, or was kicked off. |
 | `cup` | `cow`, `teat`, `result` (`done`, `failed` or `timed_out`), `yield` |
-| `milked` | `cow`, `yield`, each teat's yield, `duration`, `complete`, `hold`, `unusual` (`no`, or a list such as `lf:blood,rr:conductivity`), `to` (`tank`, `drain` or `bucket`) |
+| `milked` | `cow`, `yield`, each teat's yield, `duration`, `complete`, `hold`, `unusual` (`no`, or a list such as `lf:blood,rr:conductivity`), `to` (`tank`, `drain`, `bucket` or `jar`) |
+| `sent` | `cow`, `yield`, `to` (`tank` or `drain`). Milk has left the jar. |
 | `rinsed` | None. The line is clean again. |
 | `overdue` | `cow`, `elapsed` |
 
@@ -77,6 +79,10 @@ The errors are `args` (too many or too few), `bad` (malformed or out of range) a
 such cow, or no such event yet). The server closes the connection after `unknown` (not a command),
 `long` (over 256 bytes), `full` (too many clients), ten idle minutes, or 30 seconds of waiting for
 the rest of a line.
+
+Milk goes into the tank whole, and only if it fits. Otherwise it waits in the jar, where it's in none
+of the three totals, and no cow passes the gate. It's `sent` in the first second in which the tank can
+take it, or down the drain in the second after its cow is put on hold, even if that hold is lifted.
 
 A cow's `expected` yield is learned from what each of her quarters gives, between two successive
 milkings that both emptied it and began 4 hours or more apart. So a quarter that is never emptied

@@ -35,6 +35,10 @@ pub fn run(edit farm: Farm, command: Command) -> Text {
       farm.herd.set_health(id, quarter, health)
       "OK"
     }
+    :set_capacity(capacity) => {
+      if not farm.set_capacity(capacity) { fail Rejection.bad }
+      "OK"
+    }
     :advance(seconds) => {
       farm.advance(seconds)
       "OK time={farm.now}"

@@ -22,6 +22,10 @@ test "a rejected request is told why, and changes nothing" {
     ("BLOCK 4", "missing"),
     ("FETCH 4", "missing"),
     ("EVENTS 1", "missing"),
+    ("CAPACITY", "args"),
+    ("CAPACITY 49999", "bad"),
+    ("CAPACITY 100000001", "bad"),
+    ("CAPACITY -0", "bad"),
     ("LOAD", "args"),
     ("LOAD 1 1", "args"),
     ("LOAD x", "bad"),

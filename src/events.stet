@@ -11,6 +11,7 @@ pub type Event =
   | mishap(cow: CowId, quarter: Quarter, mishap: Mishap, attempt: Size)
   | cup_ended(cow: CowId, quarter: Quarter, state: CupState, grams: Grams)
   | milked(Milking)
+  | sent(cow: CowId, grams: Grams, to: Destination)
   | rinsed
   | overdue(cow: CowId, elapsed: Seconds)
 
@@ -21,13 +22,17 @@ pub data Milking {
   is_complete: Bool,
   was_held: Bool,
   findings: [Finding?; 4],
-  destination: Destination,
+  destination: Destination?,  // None if the milk has to wait in the jar.
 }
 
 pub spec fn Event.is_passage(self) -> Bool { self is :admitted(_, _, _, _) | :released(_, _) }
 
 pub spec fn Event.is_diversion(self) -> Bool {
-  self is :milked(milking) and milking.destination is not :tank
+  match self {
+    :milked(milking) => milking.destination is some(:drain | :bucket)
+    :sent(_, _, to) => to is not :tank
+    else => false
+  }
 }
 
 pub spec fn milk_in(events: [Event], to: Destination) -> Int {
@@ -37,7 +42,11 @@ pub spec fn milk_in(events: [Event], to: Destination) -> Int {
 pub spec fn feed_in(events: [Event], id: CowId) -> Int { events.sum(event => event.feed_for(id)) }
 
 pub spec fn Event.milk_for(self, to: Destination) -> Int {
-  if self is :milked(milking) and milking.destination == to { milking.yields.sum() } else { 0 }
+  match self {
+    :milked(milking) if milking.destination == to => milking.yields.sum()
+    :sent(_, grams, destination) if destination == to => grams
+    else => 0
+  }
 }
 
 pub spec fn Event.feed_for(self, id: CowId) -> Int {
@@ -58,6 +67,7 @@ pub fn Event.line(self) -> Text {
     :cup_ended(cow, quarter, state, grams) =>
       "event=cup cow={cow} teat={quarter.name} result={state.name} yield={grams}"
     :milked(milking) => milking.line()
+    :sent(cow, grams, to) => "event=sent cow={cow} yield={grams} to={to.name}"
     :rinsed => "event=rinsed"
     :overdue(cow, elapsed) => "event=overdue cow={cow} elapsed={elapsed}"
   }
@@ -68,7 +78,8 @@ fn Milking.line(self) -> Text {
   for i, grams in @yields { line.add(" {Quarter.all[i].name}={grams}") }
   line
     + " duration={@duration} complete={yes_or_no(@is_complete)}"
-    + " hold={yes_or_no(@was_held)} unusual={findings_text(@findings)} to={@destination.name}"
+    + " hold={yes_or_no(@was_held)} unusual={findings_text(@findings)}"
+    + " to={@destination?.name else "jar"}"
 }
 
 // Returns a text such as "lf:blood,rr:conductivity", or "no".

@@ -9,7 +9,7 @@ import ./journal { Journal }
 import ./overdue { Watch }
 import ./routing { Destination }
 import ./stall { eaten_on, is_held, Stall }
-import ./tank { Tank }
+import ./tank { Capacity, Tank }
 import ./units { CowId, minute, Seconds, Time }
 
 const events_kept = 100_000
@@ -64,6 +64,8 @@ pub fn share(take farm: Farm) -> SharedState<Farm> { shared_state.new(farm, Farm
 
 pub fn Farm.apply(edit self, id: CowId, setting: Setting) { @stall.apply(id, setting) }
 
+pub fn Farm.set_capacity(edit self, capacity: Capacity) -> Bool { @tank.set_capacity(capacity) }
+
 pub fn Farm.advance(edit self, seconds: Seconds) {
   for _ in 0..seconds { @pass_second() }
 }
@@ -81,7 +83,8 @@ inline fn Farm.pass_second(edit self) {
   if @now % minute == 0 { @watch.check(@stall.cows, @now, edit events) }
   prove every event in events { not event.is_passage() or old @stall.phase is :idle }
   prove every event in events {
-    not event.is_diversion() or (old @stall.phase is :milking(_) and @stall.phase is :rinsing(180))
+    not event.is_diversion()
+      or (old @stall.phase is :milking(_) | :stopped(_) and @stall.phase is :rinsing(180))
   }
 
   prove accounts_for(events, old @stall, @stall, @now)

@@ -3,6 +3,7 @@ import ./admission { Permission }
 import ./animal { Health }
 import ./cow { Setting }
 import ./feed { Allowance }
+import ./tank { Capacity }
 import ./units { CowId, day, Grams, Quarter }
 
 // Why a request was rejected. The client gets "ERR" and the case's name.
@@ -23,6 +24,7 @@ pub type Command =
   | advance(Step)
   | fetch(CowId)
   | set_health(CowId, Quarter, Health)
+  | set_capacity(Capacity)
 
 // Whether a line is just this word and this cow's number.
 pub spec fn says(line: [u8], word: Str, id: CowId) -> Bool {
@@ -57,6 +59,7 @@ pub fn parse(line: [u8]) -> Request {
     ["HOLD", cow] => set(cow, :hold(true))
     ["UNHOLD", cow] => set(cow, :hold(false))
     ["FEED", cow, grams] => set(cow, :allowance(parse_allowance(grams)))
+    ["CAPACITY", grams] => :command(:set_capacity(parse_capacity(grams)))
     ["ADVANCE", seconds] => :command(:advance(parse_step(seconds)))
     ["FETCH", cow] => :command(:fetch(parse_cow(cow)))
     ["HEALTH", cow, teat, health] =>
@@ -68,7 +71,7 @@ pub fn parse(line: [u8]) -> Request {
 
 fn is_command(word: Str) -> Bool {
   word is "COW" | "HERD" | "OVERDUE" | "STATUS" | "EVENTS" | "PERMIT" | "BLOCK" | "UNBLOCK" | "HOLD"
-    | "UNHOLD" | "FEED" | "ADVANCE" | "FETCH" | "HEALTH" | "LOAD"
+    | "UNHOLD" | "FEED" | "ADVANCE" | "FETCH" | "HEALTH" | "LOAD" | "CAPACITY"
 }
 
 fn set(cow: Str, setting: Setting) -> Request { :command(:set(parse_cow(cow), setting)) }
@@ -82,6 +85,8 @@ fn parse_grams(word: Str) -> Grams { Grams.of(parse_number(word)) else fail Reje
 fn parse_allowance(word: Str) -> Allowance {
   Allowance.of(parse_number(word)) else fail Rejection.bad
 }
+
+fn parse_capacity(word: Str) -> Capacity { Capacity.of(parse_number(word)) else fail Rejection.bad }
 
 fn parse_quarter(word: Str) -> Quarter { Quarter.from_name(word) else fail Rejection.bad }
 

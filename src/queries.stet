@@ -58,6 +58,7 @@ fn phase_fields(phase: Phase) -> Text {
   match phase {
     :idle => "state=idle"
     :releasing(_) => "state=releasing"
+    :stopped(jar) => "state=stopped cow={jar.cow} jar={jar.grams}"
     :rinsing(_) => "state=rinsing"
     :milking(visit) => {
       var fields = "state=milking cow={visit.cow}"

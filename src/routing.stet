@@ -1,5 +1,5 @@
 // Where a milking's milk goes. It waits in a jar until the last cup is off, and then goes to one
-// destination as a whole.
+// destination as a whole. If that's the tank, it may have to wait longer.
 import ./units { Grams }
 
 pub type Destination = tank | drain | bucket

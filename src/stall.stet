@@ -4,9 +4,10 @@ import ./cow { Cow, Setting }
 import ./cup { Signal }
 import ./events { Event, feed_in, milk_in, Milking }
 import ./feed { total_on }
+import ./quality { Finding }
 import ./routing { Destination, Totals }
 import ./tank { Tank }
-import ./units { CowId, map_quarters, minute, Quarter, Seconds, Time }
+import ./units { CowId, Grams, map_quarters, minute, Quarter, Seconds, Time }
 
 // How long a released cow takes to walk through.
 const release_seconds = 20
@@ -20,10 +21,18 @@ pub data Visit {
   was_held: Bool,  // She has been on hold at some moment of this visit.
 }
 
+// All the milk of a milking that has ended.
+pub data Jar {
+  cow: CowId,
+  grams: Grams,
+  was_held: Bool,  // She has been on hold at some moment since she was admitted.
+}
+
 pub type Phase =
   | idle
   | releasing(seconds_left: Seconds)
   | milking(Visit)
+  | stopped(Jar)  // The milk is waiting for the tank.
   | rinsing(seconds_left: Seconds)
 
 pub type Stall {
@@ -31,30 +40,29 @@ pub type Stall {
   pub readonly phase: Phase = :idle,
   pub readonly totals: Totals = Totals {},
 }
-  // **Holds.** A hold marks the visit that's under way, and only `apply` can begin or end one.
-  claim if @phase is :milking(visit) and is_held(@cows, visit.cow) { visit.was_held }
+  // **Holds.** A hold marks its cow's milk that's in the stall, whether she's being milked or it's
+  // waiting. Only `apply` can begin or end one.
+  claim if @phase.milk_owner() is some(id) and is_held(@cows, id) { @phase.is_marked() }
   claim every pub method except [apply] {
     every id: CowId { is_held(@cows, id) == is_held(old @cows, id) }
   }
 
-  // A marked visit stays marked until the rinse begins.
+  // Marked milk stays marked until the rinse begins.
   claim every pub method {
-    if old @phase is :milking(visit) and visit.was_held {
-      (@phase is :milking(later) and later.was_held) or @phase == :rinsing(180)
-    }
+    if (old @phase).is_marked() { @phase.is_marked() or @phase == :rinsing(180) }
   }
 
   // Nothing marks it but a hold on that cow.
   claim every pub method {
-    if old @phase is :milking(visit) and @phase is :milking(later) and later.was_held {
-      visit.was_held or is_held(@cows, visit.cow)
+    if (old @phase).milk_owner() is some(id) and @phase.is_marked() {
+      (old @phase).is_marked() or is_held(@cows, id)
     }
   }
 
-  // The tank only gets milk at the end of a visit that was never marked, and that needs no rinse.
+  // The tank only gets milk that was never marked, and that needs no rinse.
   claim every pub method {
     if @totals.tank != old @totals.tank {
-      old @phase is :milking(visit) and not visit.was_held and @phase is :idle
+      (old @phase).milk_owner() is not none and not (old @phase).is_marked() and @phase is :idle
     }
   }
 
@@ -73,6 +81,13 @@ pub type Stall {
   claim every pub method except [tick] {
     if old @phase is :milking(visit) {
       @phase is :milking(later) and identical(later, Visit { ..visit, was_held: later.was_held })
+    }
+  }
+
+  // Nor does anything else empty the jar.
+  claim every pub method except [tick] {
+    if old @phase is :stopped(jar) {
+      @phase is :stopped(later) and later.cow == jar.cow and later.grams == jar.grams
     }
   }
 
@@ -100,6 +115,19 @@ pub type Stall {
     every id: CowId { allowance_of(@cows, id) == allowance_of(old @cows, id) }
   }
 
+// The cow whose milk is in the stall.
+pub spec fn Phase.milk_owner(self) -> CowId? {
+  match self {
+    :milking(visit) => visit.cow
+    :stopped(jar) => jar.cow
+    else => none
+  }
+}
+
+pub spec fn Phase.is_marked(self) -> Bool {
+  (self is :milking(visit) and visit.was_held) or (self is :stopped(jar) and jar.was_held)
+}
+
 pub spec fn eaten_on(cows: Map<CowId, Cow>, id: CowId, date: Int) -> Int {
   if cows.get(id) is some(cow) { total_on(cow.ration.meals, date) } else { 0 }
 }
@@ -122,8 +150,11 @@ pub fn Stall.apply(edit self, id: CowId, setting: Setting) {
 
   edit cow = @cows.get(id) else panic("the cow isn't in the herd")
   cow.apply(setting)
-  if cow.is_on_hold and @phase is :milking(visit) and visit.cow == id {
-    @phase = :milking(Visit { ..visit, was_held: true })
+  if not cow.is_on_hold { return }
+  match @phase {
+    :milking(visit) if visit.cow == id => @phase = :milking(Visit { ..visit, was_held: true })
+    :stopped(jar) if jar.cow == id => @phase = :stopped(Jar { ..jar, was_held: true })
+    else => {}
   }
 }
 
@@ -192,15 +223,23 @@ pub fn Stall.tick(
   edit tank: Tank,
   edit events: List<Event>,
 ) {
-  // Milk is only sent when a milking ends, and then exactly as its report says. It goes to the tank
-  // unless she was held or the report has a finding.
+  // Milk is only sent when a milking ends or from the jar, and then exactly as its report says.
+  // It's bound for the tank unless she was held or the report has a finding.
   claim if old @phase is :milking(visit) and @phase is not :milking(_) {
     events.last() is some(:milked(milking))
       and milking.cow == visit.cow
-      and is_delivered(milking, old @totals, @totals)
-      and (milking.destination is :tank)
+      and is_delivered(milking.destination, milking.yields.sum(), old @totals, @totals)
+      and (milking.destination is some(:tank) | none)
         == (not visit.was_held and milking.findings.all(finding => finding is none))
-      and @phase == (if milking.destination is :tank { :idle } else { :rinsing(180) })
+      and match milking.destination {
+        some(to) => @phase == if to is :tank { :idle } else { :rinsing(180) }
+        none =>
+          @phase is :stopped(jar) and jar.cow == visit.cow and jar.grams == milking.yields.sum()
+      }
+  } else if old @phase is :stopped(jar) and @phase != old @phase {
+    events.last() == :sent(jar.cow, jar.grams, if jar.was_held { :drain } else { :tank })
+      and is_delivered(if jar.was_held { :drain } else { :tank }, jar.grams, old @totals, @totals)
+      and @phase == if jar.was_held { :rinsing(180) } else { :idle }
   } else {
     @totals == old @totals
   }
@@ -260,7 +299,9 @@ pub fn Stall.tick(
   // It reports nobody at the gate, and no diverted milk without starting a rinse.
   claim (old events).is_prefix_of(events) and every event in events[(old events).size..] {
     not event.is_passage()
-      and if event.is_diversion() { old @phase is :milking(_) and @phase is :rinsing(180) }
+      and if event.is_diversion() {
+        old @phase is :milking(_) | :stopped(_) and @phase is :rinsing(180)
+      }
   }
 
   // A rinse counts down by one second, and then the stall is free.
@@ -284,21 +325,39 @@ pub fn Stall.tick(
       }
 
       edit cow = @cows.get(visit.cow) else panic("only a cow of the herd is admitted")
-      milking = report(visit, cow, now)
+      findings = cow.findings(visit.cluster)
       cow.record_milking(visit.began_at, visit.cluster)
-      if milking.destination is :tank { tank.fill(visit.cow, visit.cluster.grams()) }
-      @totals.add(milking.destination, visit.cluster.grams())
-      @phase = if milking.destination is :tank { :idle } else { :rinsing(rinse_seconds) }
-      events.push(:milked(milking))
+      jar = Jar { cow: visit.cow, grams: visit.cluster.grams(), was_held: visit.was_held }
+      to = @send(jar, findings.any(finding => finding is not none), edit tank)
+      events.push(:milked(report(visit, findings, to, now)))
+    }
+    :stopped(jar) => {
+      // Unusual milk never waits.
+      to = @send(jar, is_unusual: false, edit tank) else return
+      events.push(:sent(jar.cow, jar.grams, to))
     }
   }
 }
 
-spec fn is_delivered(milking: Milking, before: Totals, after: Totals) -> Bool {
-  (to, grams) = (milking.destination, milking.yields.sum())
-  after.tank == before.tank + (if to is :tank { grams } else { 0 })
-    and after.drain == before.drain + (if to is :drain { grams } else { 0 })
-    and after.bucket == before.bucket + (if to is :bucket { grams } else { 0 })
+// Empties the jar and returns where its milk went, or else stops the stall.
+fn Stall.send(edit self, jar: Jar, is_unusual: Bool, edit tank: Tank) -> Destination? {
+  proved require jar.was_held or not is_held(@cows, jar.cow)
+
+  to = routing.destination(jar.was_held, is_unusual)
+  if to is :tank and not tank.fill(jar.cow, jar.grams) {
+    @phase = :stopped(jar)
+    return none
+  }
+
+  @totals.add(to, jar.grams)
+  @phase = if to is :tank { :idle } else { :rinsing(rinse_seconds) }
+  to
+}
+
+spec fn is_delivered(to: Destination?, grams: Int, before: Totals, after: Totals) -> Bool {
+  after.tank == before.tank + (if to is some(:tank) { grams } else { 0 })
+    and after.drain == before.drain + (if to is some(:drain) { grams } else { 0 })
+    and after.bucket == before.bucket + (if to is some(:bucket) { grams } else { 0 })
 }
 
 spec fn is_recorded(milking: Milking, began_at: Time, before: Cow, after: Cow) -> Bool {
@@ -336,8 +395,7 @@ fn sense(visit: Visit, signals: [Signal; 4], edit events: List<Event>) -> Cluste
   cluster
 }
 
-fn report(visit: Visit, cow: Cow, now: Time) -> Milking {
-  findings = cow.findings(visit.cluster)
+fn report(visit: Visit, findings: [Finding?; 4], destination: Destination?, now: Time) -> Milking {
   Milking {
     cow: visit.cow,
     yields: map_quarters(visit.cluster.cups, cup => cup.grams),
@@ -345,6 +403,6 @@ fn report(visit: Visit, cow: Cow, now: Time) -> Milking {
     is_complete: visit.cluster.is_complete(),
     was_held: visit.was_held,
     findings,
-    destination: routing.destination(visit.was_held, findings.any(finding => finding is not none)),
+    destination,
   }
 }

@@ -1,6 +1,6 @@
 // These tests use the tank as a client does, on a whole farm.
 import ./farm { Farm }
-import ./helpers { send, send_all }
+import ./helpers { events_after, number, send, send_all }
 
 test "LOAD lists the cows whose milk is in the tank, lowest number first" {
   var farm = Farm(50, 1)
@@ -21,4 +21,68 @@ test "a cow's milkings share one line of a load" {
   var farm = Farm(1, 1)
   send_all(edit farm, ["ADVANCE 86400"])
   expect send(edit farm, "LOAD 1") == "OK 1\ncow=1 milkings=3 yield=32704"
+}
+
+// Six cows have filled the tank exactly, and cow 49's milk has waited since 5970.
+fn stopped_farm() -> Farm {
+  var farm = Farm(50, 1)
+  send_all(edit farm, ["CAPACITY 65227", "ADVANCE 7000"])
+  farm
+}
+
+const first_six_cows: [Int; 6] = [8, 24, 27, 28, 34, 50]
+
+fn cows_in_load(edit farm: Farm, load: Int) -> List<Int> {
+  send(edit farm, "LOAD {load}").lines()[1..].map(line => number(line, "cow"))
+}
+
+fn event_at(edit farm: Farm, time: Int, name: Str) -> Text {
+  events_after(edit farm, 0).first_where(line => line.contains(" time={time} event={name}"))
+    else panic("no {name} at {time}")
+}
+
+test "milk that fits exactly goes in, and milk that doesn't stops the stall until there's room" {
+  var farm = stopped_farm()
+  exact = event_at(edit farm, 5_499, "milked")
+  expect exact.contains(" cow=24 yield=16451 ") and exact.ends_with(" to=tank")
+  expect event_at(edit farm, 5_970, "milked cow=49").ends_with(" hold=no unusual=no to=jar")
+  expect send(edit farm, "STATUS")
+    == "OK time=7000 last_event=61 queue=9 tank=65227 drain=0 bucket=0"
+      + " state=stopped cow=49 jar=13764"
+
+  expect send(edit farm, "CAPACITY 65226") == "ERR bad"
+  send_all(edit farm, ["CAPACITY 78991", "ADVANCE 2"])
+  expect events_after(edit farm, 61) == [
+    "id=62 time=7001 event=sent cow=49 yield=13764 to=tank",
+    "id=63 time=7002 event=released cow=40 verdict=too_soon",
+  ]
+}
+
+test "a hold sends waiting milk down the drain, even if it's lifted and the tank has room" {
+  var farm = stopped_farm()
+  send_all(edit farm, ["HOLD 49"])
+  if each(true, false) { send_all(edit farm, ["UNHOLD 49"]) }
+  if each(true, false) { send_all(edit farm, ["CAPACITY 0"]) }
+  send_all(edit farm, ["ADVANCE 182"])
+  expect events_after(edit farm, 61) == [
+    "id=62 time=7001 event=sent cow=49 yield=13764 to=drain",
+    "id=63 time=7181 event=rinsed",
+    "id=64 time=7182 event=released cow=40 verdict=too_soon",
+  ]
+  expect send(edit farm, "STATUS").contains(" tank=65227 drain=13764 ")
+  expect cows_in_load(edit farm, 1) == first_six_cows
+}
+
+test "milk goes on waiting for days, while cows queue and become overdue" {
+  var farm = stopped_farm()
+  send_all(edit farm, ["HOLD 40", "UNHOLD 49", "BLOCK 49", "CAPACITY 0", "CAPACITY 78990"])
+  send_all(edit farm, ["ADVANCE 86400", "ADVANCE 86400"])
+  expect send(edit farm, "STATUS")
+    .ends_with(" queue=50 tank=65227 drain=0 bucket=0 state=stopped cow=49 jar=13764")
+  alerts = events_after(edit farm, 61)
+  expect alerts.size == 49 and alerts.all(line => line.contains(" event=overdue "))
+
+  send_all(edit farm, ["CAPACITY 100000000", "ADVANCE 2"])
+  expect event_at(edit farm, 179_801, "sent").ends_with(" cow=49 yield=13764 to=tank")
+  expect event_at(edit farm, 179_802, "admitted").contains(" cow=40 ")
 }
