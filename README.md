@@ -48,6 +48,7 @@ weights are in grams. Cows are numbered from 1, and the teats are `lf`, `rf`, `l
 | `HERD` | A listing of the same for every cow. |
 | `OVERDUE` | A listing of the overdue cows, with the longest wait first. |
 | `EVENTS id` | A listing of up to 1,000 events after that id. Start with 0. The latest 100,000 are kept, so a gap in the ids means that you've missed some. |
+| `TANK` | The number of the `load` that's being filled, counted from 1, the tank's `level` and `capacity`, and a `state`: `ready` or `washing`. In `STATUS`, `tank` is all that has ever gone in, collected or not. |
 | `LOAD n` | A listing of the cows whose milk is in that load, lowest number first, each with her `milkings` and `yield`. A milking of 0 grams isn't counted. |
 
 | To set | Effect |
@@ -62,6 +63,7 @@ weights are in grams. Cows are numbered from 1, and the teats are `lf`, `rf`, `l
 |-|-|
 | `ADVANCE seconds` | Runs the farm for up to 86,400 seconds at once. |
 | `FETCH cow` | She joins the back of the queue at the gate, even if she's in the stall. If she's in the queue already, nothing changes. |
+| `COLLECT` | The tanker takes all that's in the tank, and the reply has its `load` and `yield`. The next load begins, and the tank is washed for 1,800 seconds. |
 | `HEALTH cow teat state` | Makes a quarter `healthy`, `mastitis`, `bleeding`, or `awkward` so that no cup attaches. |
 
 | Event | Fields |
@@ -73,16 +75,19 @@ weights are in grams. Cows are numbered from 1, and the teats are `lf`, `rf`, `l
 | `milked` | `cow`, `yield`, each teat's yield, `duration`, `complete`, `hold`, `unusual` (`no`, or a list such as `lf:blood,rr:conductivity`), `to` (`tank`, `drain`, `bucket` or `jar`) |
 | `sent` | `cow`, `yield`, `to` (`tank` or `drain`). Milk has left the jar. |
 | `rinsed` | None. The line is clean again. |
+| `collected` | `load`, `yield` |
+| `washed` | None. It's its second's first event, and the tank can take milk in that second. |
 | `overdue` | `cow`, `elapsed` |
 
-The errors are `args` (too many or too few), `bad` (malformed or out of range) and `missing` (no
-such cow, or no such event yet). The server closes the connection after `unknown` (not a command),
-`long` (over 256 bytes), `full` (too many clients), ten idle minutes, or 30 seconds of waiting for
-the rest of a line.
+The errors are `args` (too many or too few), `bad` (malformed or out of range), `missing` (no
+such cow or load, or no such event yet) and `empty` (no milk to collect). The server closes the
+connection after `unknown` (not a command), `long` (over 256 bytes), `full` (too many clients), ten
+idle minutes, or 30 seconds of waiting for the rest of a line.
 
-Milk goes into the tank whole, and only if it fits. Otherwise it waits in the jar, where it's in none
-of the three totals, and no cow passes the gate. It's `sent` in the first second in which the tank can
-take it, or down the drain in the second after its cow is put on hold, even if that hold is lifted.
+Milk goes into the tank whole, and only if the tank is ready and it fits. Otherwise it waits in the
+jar, where it's in none of the three totals, and no cow passes the gate. It's `sent` in the first
+second in which the tank can take it, or down the drain in the second after its cow is put on hold,
+even if that hold is lifted. Diverted milk never waits, and nor does a milking of 0 grams.
 
 A cow's `expected` yield is learned from what each of her quarters gives, between two successive
 milkings that both emptied it and began 4 hours or more apart. So a quarter that is never emptied

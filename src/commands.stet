@@ -39,6 +39,10 @@ pub fn run(edit farm: Farm, command: Command) -> Text {
       if not farm.set_capacity(capacity) { fail Rejection.bad }
       "OK"
     }
+    :collect => {
+      load = farm.collect() else fail Rejection.empty
+      "OK load={load.number} yield={load.grams}"
+    }
     :advance(seconds) => {
       farm.advance(seconds)
       "OK time={farm.now}"

@@ -26,6 +26,9 @@ test "a rejected request is told why, and changes nothing" {
     ("CAPACITY 49999", "bad"),
     ("CAPACITY 100000001", "bad"),
     ("CAPACITY -0", "bad"),
+    ("COLLECT 1", "args"),
+    ("COLLECT", "empty"),
+    ("TANK 1", "args"),
     ("LOAD", "args"),
     ("LOAD 1 1", "args"),
     ("LOAD x", "bad"),
@@ -384,6 +387,7 @@ test "a month in which no cow waits a day ends as it always has for its seed" {
   expect send(edit farm, "STATUS")
     == "OK time=2592000 last_event=35284 queue=0 tank=45479359 drain=0 bucket=1217994 state=idle"
 
+  expect send(edit farm, "TANK") == "OK load=1 level=45479359 capacity=0 state=ready"
   shares = send(edit farm, "LOAD 1").lines()[1..].map(line => number(line, "yield"))
   expect shares.size == 50 and shares.sum() == 45_479_359
 }

@@ -13,6 +13,8 @@ pub type Event =
   | milked(Milking)
   | sent(cow: CowId, grams: Grams, to: Destination)
   | rinsed
+  | collected(load: Size, grams: Grams)
+  | washed
   | overdue(cow: CowId, elapsed: Seconds)
 
 pub data Milking {
@@ -69,6 +71,8 @@ pub fn Event.line(self) -> Text {
     :milked(milking) => milking.line()
     :sent(cow, grams, to) => "event=sent cow={cow} yield={grams} to={to.name}"
     :rinsed => "event=rinsed"
+    :collected(load, grams) => "event=collected load={load} yield={grams}"
+    :washed => "event=washed"
     :overdue(cow, elapsed) => "event=overdue cow={cow} elapsed={elapsed}"
   }
 }

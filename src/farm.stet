@@ -6,6 +6,7 @@ import ./cup { Signal }
 import ./events { Event, feed_in, milk_in }
 import ./herd { Herd, HerdSize, is_ahead, is_waiting, keeps_place }
 import ./journal { Journal }
+import ./load { Load }
 import ./overdue { Watch }
 import ./routing { Destination }
 import ./stall { eaten_on, is_held, Stall }
@@ -66,6 +67,13 @@ pub fn Farm.apply(edit self, id: CowId, setting: Setting) { @stall.apply(id, set
 
 pub fn Farm.set_capacity(edit self, capacity: Capacity) -> Bool { @tank.set_capacity(capacity) }
 
+// Returns the load that the tanker takes, or none if the tank is empty.
+pub fn Farm.collect(edit self) -> Load? {
+  load = try @tank.collect(@now)
+  @journal.add(@now, :collected(load.number, load.grams))
+  load
+}
+
 pub fn Farm.advance(edit self, seconds: Seconds) {
   for _ in 0..seconds { @pass_second() }
 }
@@ -73,6 +81,8 @@ pub fn Farm.advance(edit self, seconds: Seconds) {
 // As a call, this costs a tenth more.
 inline fn Farm.pass_second(edit self) {
   @now += 1
+  if @tank.finish_wash(@now) { @journal.add(@now, :washed) }
+
   var events = List<Event>()
   if @stall.phase is :idle {
     open_gate(edit @stall, edit @herd, @now, edit events)

@@ -12,9 +12,8 @@ pub type Load {
 
 pub fn Load.new(number: Size) -> Load { Load { number } }
 
-// Adds one milking, unless it gave nothing.
+// Adds one milking.
 pub fn Load.add(edit self, id: CowId, grams: Grams) {
-  if grams == 0 { return }
   edit share = @shares.get_or_insert(id, Share {})
   share.milkings += 1
   share.grams += grams

@@ -36,6 +36,12 @@ test "a line that isn't a command closes the connection, and the lines after it 
   })
 }
 
+test "an empty tank is no reason to close the connection" {
+  with_server(() => {
+    expect send("client", "COLLECT\nTANK") == "ERR empty\nOK load=1 level=0 capacity=0 state=ready"
+  })
+}
+
 test "a line that's too long closes the connection" {
   with_server(() => {
     reply = write_bytes("client", "COW {"0".repeat(300)}1\n", 1s)

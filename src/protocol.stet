@@ -12,12 +12,21 @@ pub type Rejection =
   | args     // It has the wrong number of arguments.
   | bad      // An argument is malformed or out of range.
   | missing  // There's no such cow or load, or no such event yet.
+  | empty    // There's no milk to collect.
 
 // Other clients wait while the farm advances, so one request can only take it this far.
 pub type Step = Int where 0 <= it <= day
 
 pub type Request = query(Query) | command(Command)
-pub type Query = cow(CowId) | herd | overdue | status | events(after: Int) | load(number: Int)
+
+pub type Query =
+  | cow(CowId)
+  | herd
+  | overdue
+  | status
+  | tank
+  | events(after: Int)
+  | load(number: Int)
 
 pub type Command =
   | set(CowId, Setting)
@@ -25,6 +34,7 @@ pub type Command =
   | fetch(CowId)
   | set_health(CowId, Quarter, Health)
   | set_capacity(Capacity)
+  | collect
 
 // Whether a line is just this word and this cow's number.
 pub spec fn says(line: [u8], word: Str, id: CowId) -> Bool {
@@ -51,6 +61,7 @@ pub fn parse(line: [u8]) -> Request {
     ["OVERDUE"] => :query(:overdue)
     ["STATUS"] => :query(:status)
     ["EVENTS", after] => :query(:events(parse_number(after)))
+    ["TANK"] => :query(:tank)
     ["LOAD", number] => :query(:load(parse_number(number)))
     ["PERMIT", cow, interval, grams, overdue] =>
       set(cow, :permission(parse_permission(interval, grams, overdue)))
@@ -60,6 +71,7 @@ pub fn parse(line: [u8]) -> Request {
     ["UNHOLD", cow] => set(cow, :hold(false))
     ["FEED", cow, grams] => set(cow, :allowance(parse_allowance(grams)))
     ["CAPACITY", grams] => :command(:set_capacity(parse_capacity(grams)))
+    ["COLLECT"] => :command(:collect)
     ["ADVANCE", seconds] => :command(:advance(parse_step(seconds)))
     ["FETCH", cow] => :command(:fetch(parse_cow(cow)))
     ["HEALTH", cow, teat, health] =>
@@ -71,7 +83,7 @@ pub fn parse(line: [u8]) -> Request {
 
 fn is_command(word: Str) -> Bool {
   word is "COW" | "HERD" | "OVERDUE" | "STATUS" | "EVENTS" | "PERMIT" | "BLOCK" | "UNBLOCK" | "HOLD"
-    | "UNHOLD" | "FEED" | "ADVANCE" | "FETCH" | "HEALTH" | "LOAD" | "CAPACITY"
+    | "UNHOLD" | "FEED" | "ADVANCE" | "FETCH" | "HEALTH" | "TANK" | "LOAD" | "CAPACITY" | "COLLECT"
 }
 
 fn set(cow: Str, setting: Setting) -> Request { :command(:set(parse_cow(cow), setting)) }

@@ -5,6 +5,7 @@ import ./farm { Farm }
 import ./load { Load }
 import ./protocol { Query, Rejection }
 import ./stall { Phase }
+import ./tank { Tank }
 import ./units { CowId, Quarter, Time }
 
 const events_per_page = 1_000
@@ -17,6 +18,7 @@ pub fn run(farm: Farm, query: Query) -> Text {
     :overdue => listing(overdue_lines(farm))
     :status => "OK {status_line(farm)}"
     :events(after) => listing(event_lines(farm, after))
+    :tank => "OK {tank_line(farm.tank)}"
     :load(number) => listing(load_lines(farm.tank.find_load(number) else fail Rejection.missing))
   }
 }
@@ -76,6 +78,11 @@ fn event_lines(farm: Farm, after: Int) -> List<Text> {
   if after > farm.journal.last_id { fail Rejection.missing }
   farm.journal.after(after, events_per_page)
     .map(entry => "id={entry.id} time={entry.time} {entry.event.line()}")
+}
+
+fn tank_line(tank: Tank) -> Text {
+  "load={tank.load.number} level={tank.load.grams} capacity={tank.capacity}"
+    + " state={if tank.wash_ends_at is none { "ready" } else { "washing" }}"
 }
 
 // The cow with the lowest number comes first.

@@ -1,13 +1,16 @@
 // The main tank, and the loads that it has held.
 import ./load { Load }
-import ./units { CowId, Grams }
+import ./units { CowId, Grams, minute, Time }
+
+const wash_seconds = 30 * minute
 
 // In grams, or 0 for no limit.
 pub type Capacity = Int where it == 0 or 50_000 <= it <= 100_000_000
 
 pub type Tank {
   pub readonly capacity: Capacity = 0,
-  pub readonly load: Load = Load(1),  // The one that's being filled.
+  pub readonly load: Load = Load(1),        // The one that's being filled.
+  pub readonly wash_ends_at: Time? = none,  // None if the tank is ready.
 }
 
 pub fn Tank.new() -> Tank { Tank {} }
@@ -21,10 +24,26 @@ pub fn Tank.set_capacity(edit self, capacity: Capacity) -> Bool {
   true
 }
 
-// Takes all of one milking, or returns false and takes none of it.
+// Takes all of one milking, or returns false and takes none of it. One of 0 grams never waits.
 pub fn Tank.fill(edit self, id: CowId, grams: Grams) -> Bool {
-  if not fits(@load.grams + grams, @capacity) { return false }
+  if grams == 0 { return true }
+  if @wash_ends_at is not none or not fits(@load.grams + grams, @capacity) { return false }
   @load.add(id, grams)
+  true
+}
+
+// Hands over the load, and begins the next one and the wash. Returns none if the tank is empty.
+pub fn Tank.collect(edit self, now: Time) -> Load? {
+  if @load.grams == 0 { return none }
+  load = replace(edit @load, Load(@load.number + 1))
+  @wash_ends_at = now + wash_seconds
+  load
+}
+
+// Returns whether a wash ends in this second.
+pub fn Tank.finish_wash(edit self, now: Time) -> Bool {
+  if @wash_ends_at != now { return false }
+  @wash_ends_at = none
   true
 }
 

@@ -1,11 +1,14 @@
 // These tests use the tank as a client does, on a whole farm.
 import ./farm { Farm }
-import ./helpers { events_after, number, send, send_all }
+import ./helpers { events_after, field, number, send, send_all }
 
 test "LOAD lists the cows whose milk is in the tank, lowest number first" {
   var farm = Farm(50, 1)
+  expect send(edit farm, "TANK") == "OK load=1 level=0 capacity=0 state=ready"
   expect send(edit farm, "LOAD 1") == "OK 0"
+  expect send(edit farm, "COLLECT") == "ERR empty"
   send_all(edit farm, ["ADVANCE 5090"])
+  expect send(edit farm, "TANK") == "OK load=1 level=48776 capacity=0 state=ready"
   expect send(edit farm, "LOAD 1") == """
     OK 5
     cow=8 milkings=1 yield=9666
@@ -85,4 +88,87 @@ test "milk goes on waiting for days, while cows queue and become overdue" {
   send_all(edit farm, ["CAPACITY 100000000", "ADVANCE 2"])
   expect event_at(edit farm, 179_801, "sent").ends_with(" cow=49 yield=13764 to=tank")
   expect event_at(edit farm, 179_802, "admitted").contains(" cow=40 ")
+}
+
+test "the tanker empties the tank, and waiting milk begins the next load as the wash ends" {
+  var farm = stopped_farm()
+  expect send(edit farm, "COLLECT") == "OK load=1 yield=65227"
+  expect events_after(edit farm, 61) == ["id=62 time=7000 event=collected load=1 yield=65227"]
+  expect send(edit farm, "TANK") == "OK load=2 level=0 capacity=65227 state=washing"
+
+  // A second COLLECT doesn't restart the wash.
+  early = each(0, 1_799)
+  send_all(edit farm, ["ADVANCE {early}"])
+  expect send(edit farm, "COLLECT") == "ERR empty"
+  send_all(edit farm, ["ADVANCE {1_801 - early}"])
+  expect events_after(edit farm, 62) == [
+    "id=63 time=8800 event=washed",
+    "id=64 time=8800 event=sent cow=49 yield=13764 to=tank",
+    "id=65 time=8801 event=released cow=40 verdict=too_soon",
+  ]
+  expect number(send(edit farm, "STATUS"), "tank") == 78_991
+  expect send(edit farm, "TANK") == "OK load=2 level=13764 capacity=65227 state=ready"
+  expect send(edit farm, "LOAD 2") == "OK 1\ncow=49 milkings=1 yield=13764"
+}
+
+// One cow, whose load is collected at this time. Her next milking is from 39070 to 39377.
+fn collected_at(time: Int) -> Farm {
+  var farm = Farm(1, 1)
+  send_all(edit farm, ["ADVANCE {time}", "COLLECT"])
+  farm
+}
+
+fn names_at(edit farm: Farm, time: Int) -> List<Text> {
+  events_after(edit farm, 0)
+    .filter(line => number(line, "time") == time)
+    .map(line => field(line, "event"))
+}
+
+test "a cow is milked during a wash, and her milk goes in if it ends in the wash's last second" {
+  var farm = collected_at(37_577)
+  send_all(edit farm, ["ADVANCE 1801"])
+  expect names_at(edit farm, 39_070) == ["admitted"]
+  expect names_at(edit farm, 39_377) == ["washed", "cup", "milked"]
+  milked = event_at(edit farm, 39_377, "milked")
+  expect number(milked, "yield") == 9_775 and field(milked, "to") == "tank"
+}
+
+test "a milking that ends a second before the wash does waits for that second" {
+  var farm = collected_at(37_578)
+  send_all(edit farm, ["ADVANCE 1801"])
+  expect field(event_at(edit farm, 39_377, "milked"), "to") == "jar"
+  expect names_at(edit farm, 39_378) == ["washed", "sent"]
+}
+
+test "milk for the drain or the bucket doesn't wait for a wash" {
+  // A trouble that's set before she's admitted would change the run's chances, and so its times.
+  (delay, request, to) = each((0, "HOLD 1", "drain"), (70, "HEALTH 1 lf bleeding", "bucket"))
+  var farm = collected_at(39_000)
+  send_all(edit farm, ["ADVANCE {delay}", request, "ADVANCE {1_800 - delay}"])
+  milked = event_at(edit farm, 39_377, "milked")
+  expect number(milked, "yield") == 9_775 and field(milked, "to") == to
+  expect names_at(edit farm, 39_557) == ["rinsed"] and names_at(edit farm, 40_800) == ["washed"]
+  expect not events_after(edit farm, 0).any(line => field(line, "event") == "sent")
+  expect send(edit farm, "LOAD 2") == "OK 0"
+}
+
+test "a milking of 0 grams doesn't wait for a wash, and isn't in the load" {
+  var farm = collected_at(39_000)
+  for teat in ["lf", "rf", "lr", "rr"] { send_all(edit farm, ["HEALTH 1 {teat} awkward"]) }
+  send_all(edit farm, ["ADVANCE 190"])
+  milked = event_at(edit farm, 39_190, "milked")
+  expect number(milked, "yield") == 0 and field(milked, "to") == "tank"
+  expect field(send(edit farm, "STATUS"), "state") == "idle"
+
+  send_all(edit farm, ["ADVANCE 1610"])
+  expect not events_after(edit farm, 0).any(line => field(line, "event") == "sent")
+  expect send(edit farm, "LOAD 2") == "OK 0"
+}
+
+test "a hold in the wash's last second still sends waiting milk down the drain" {
+  var farm = collected_at(37_578)
+  send_all(edit farm, ["ADVANCE 1799", "HOLD 1", "UNHOLD 1", "ADVANCE 1"])
+  expect names_at(edit farm, 39_378) == ["washed", "sent"]
+  expect field(event_at(edit farm, 39_378, "sent"), "to") == "drain"
+  expect send(edit farm, "LOAD 2") == "OK 0"
 }
