@@ -49,7 +49,7 @@ weights are in grams. Cows are numbered from 1, and the teats are `lf`, `rf`, `l
 | `OVERDUE` | A listing of the overdue cows, with the longest wait first. |
 | `EVENTS id` | A listing of up to 1,000 events after that id. Start with 0. The latest 100,000 are kept, so a gap in the ids means that you've missed some. |
 | `TANK` | The number of the `load` that's being filled, counted from 1, the tank's `level` and `capacity`, and a `state`: `ready` or `washing`. In `STATUS`, `tank` is all that has ever gone in, collected or not. |
-| `LOAD n` | A listing of the cows whose milk is in that load, lowest number first, each with her `milkings` and `yield`. A milking of 0 grams isn't counted. |
+| `LOAD n` | A listing of the cows whose milk is in that load, lowest number first, each with her `milkings` and `yield`. A milking of 0 grams isn't counted. It works for the load that's being filled and the latest 1,000 collected. |
 
 | To set | Effect |
 |-|-|

@@ -3,6 +3,7 @@ import ./load { Load }
 import ./units { CowId, Grams, minute, Time }
 
 const wash_seconds = 30 * minute
+const loads_kept = 1_000
 
 // In grams, or 0 for no limit.
 pub type Capacity = Int where it == 0 or 50_000 <= it <= 100_000_000
@@ -11,6 +12,9 @@ pub type Tank {
   pub readonly capacity: Capacity = 0,
   pub readonly load: Load = Load(1),        // The one that's being filled.
   pub readonly wash_ends_at: Time? = none,  // None if the tank is ready.
+
+  // The latest, oldest first. Every request that changes the farm copies it, so these are shared.
+  collected: Frozen<List<Frozen<Load>>> = Frozen.of([]),
 }
 
 pub fn Tank.new() -> Tank { Tank {} }
@@ -36,6 +40,11 @@ pub fn Tank.fill(edit self, id: CowId, grams: Grams) -> Bool {
 pub fn Tank.collect(edit self, now: Time) -> Load? {
   if @load.grams == 0 { return none }
   load = replace(edit @load, Load(@load.number + 1))
+  @collected.edit_value(loads => {
+    loads.push(Frozen.of(load))
+    if loads.size > loads_kept { _ = loads.remove(0) }
+  })
+
   @wash_ends_at = now + wash_seconds
   load
 }
@@ -47,6 +56,9 @@ pub fn Tank.finish_wash(edit self, now: Time) -> Bool {
   true
 }
 
+// Returns the load that's being filled, or a collected one that's still kept.
 pub fn Tank.find_load(self, number: Int) -> read Load? {
-  if number == @load.number { @load } else { none }
+  if number == @load.number { return @load }
+  oldest = @load.number - @collected.size
+  if oldest <= number < @load.number { @collected[number - oldest].value } else { none }
 }

@@ -24,6 +24,8 @@ test "a cow's milkings share one line of a load" {
   var farm = Farm(1, 1)
   send_all(edit farm, ["ADVANCE 86400"])
   expect send(edit farm, "LOAD 1") == "OK 1\ncow=1 milkings=3 yield=32704"
+  expect send(edit farm, "COLLECT") == "OK load=1 yield=32704"
+  expect send(edit farm, "LOAD 1") == "OK 1\ncow=1 milkings=3 yield=32704"
 }
 
 // Six cows have filled the tank exactly, and cow 49's milk has waited since 5970.
@@ -108,6 +110,7 @@ test "the tanker empties the tank, and waiting milk begins the next load as the 
   ]
   expect number(send(edit farm, "STATUS"), "tank") == 78_991
   expect send(edit farm, "TANK") == "OK load=2 level=13764 capacity=65227 state=ready"
+  expect cows_in_load(edit farm, 1) == first_six_cows
   expect send(edit farm, "LOAD 2") == "OK 1\ncow=49 milkings=1 yield=13764"
 }
 
@@ -171,4 +174,34 @@ test "a hold in the wash's last second still sends waiting milk down the drain" 
   expect names_at(edit farm, 39_378) == ["washed", "sent"]
   expect field(event_at(edit farm, 39_378, "sent"), "to") == "drain"
   expect send(edit farm, "LOAD 2") == "OK 0"
+}
+
+test "a cow's record takes in her milking while its milk is still waiting" {
+  var farm = collected_at(86_400)
+  send_all(edit farm, ["ADVANCE 1000"])
+  expect send(edit farm, "STATUS").ends_with(" state=stopped cow=1 jar=6640")
+  expect send(edit farm, "COW 1").contains(" verdict=incomplete elapsed=23727 expected=3000 ")
+}
+
+test "the latest 1,000 collected loads are kept just as they were collected" {
+  set_time_limit(120s)
+  var farm = collected_at(86_400)
+  send_all(edit farm, ["ADVANCE 1000"])
+  var listings: List<Text> = [send(edit farm, "LOAD 1")]
+  while listings.size < 1_001 {
+    expect send(edit farm, "LOAD 1") == listings[0]
+    send_all(edit farm, ["ADVANCE 86400"])
+    (load, listing) = (listings.size + 1, send(edit farm, "LOAD {listings.size + 1}"))
+    if listing == "OK 0" {
+      expect send(edit farm, "COLLECT") == "ERR empty"
+    } else {
+      expect listing.starts_with("OK 1\ncow=1 ")
+      expect send(edit farm, "COLLECT") == "OK load={load} yield={number(listing, "yield")}"
+      listings.push(listing)
+    }
+  }
+
+  expect send(edit farm, "LOAD 1") == "ERR missing"
+  for load in 2..=1_001 { expect send(edit farm, "LOAD {load}") == listings[load - 1] }
+  expect send(edit farm, "LOAD 1002") == "OK 0" and send(edit farm, "LOAD 1003") == "ERR missing"
 }
