@@ -75,11 +75,61 @@ type OpenVisit {
   cups: List<Text> = [],
 }
 
+// Milk that's in the jar, and that was still there at the end of the second `seen_at`.
+type WaitingMilk { cow: Int, grams: Int, seen_at: Int, was_held: Bool = false }
+
+// What the requests and the events imply about the tank.
+type Dairy {
+  capacity: Int = 0,
+  loads: List<List<(Int, Int)>> = [[]],  // The cow and the grams of each milking.
+  washed_at: Int? = none,
+  jar: WaitingMilk? = none,
+}
+
+fn Dairy.level(self) -> Int { @loads[@loads.size - 1].sum(((_, grams)) => grams) }
+
+fn Dairy.has_room(self, grams: Int) -> Bool { @capacity == 0 or @level() + grams <= @capacity }
+
+// When the jar's milk should be sent, if no request comes first.
+fn Dairy.jar_due(self) -> Int? {
+  jar = try @jar
+  next = jar.seen_at + 1
+  if jar.was_held { next } else if @has_room(jar.grams) { @washed_at else next } else { none }
+}
+
+// Checks that no wash should have ended, and no milk left the jar, by the end of a second.
+fn Dairy.check_wait(edit self, until: Int) {
+  expect [@washed_at, @jar_due()].all(due => due is not some(time) or time > until)
+  if edit @jar is some(jar) { jar.seen_at = until }
+}
+
+fn Dairy.pour(edit self, cow: Int, grams: Int) {
+  if grams == 0 { return }
+  expect @washed_at is none and @has_room(grams)
+  @loads[@loads.size - 1].push((cow, grams))
+}
+
+fn Dairy.listing(self, load: Int) -> Text {
+  if not 1 <= load <= @loads.size { return "ERR missing" }
+  milkings = @loads[load - 1]
+  cows = Set.of(milkings.map(((cow, _)) => cow)).keys().sorted()
+  var reply = "OK {cows.size}"
+  for cow in cows {
+    hers = milkings.filter(((other, _)) => other == cow)
+    reply.add("\ncow={cow} milkings={hers.size} yield={hers.sum(((_, grams)) => grams)}")
+  }
+
+  reply
+}
+
 type Auditor {
   records: Map<Int, Record> = Map(),
   visit: OpenVisit? = none,
   dirty_since: Int? = none,
   delivered: Map<Text, Int> = Map(),
+  dairy: Dairy = Dairy {},
+  collection_owed: Text? = none,
+  milked: Int = 0,
   seen: Int = 0,
   watched_to: Int = 0,  // The last whole minute whose alerts have been worked out.
   alerts_owed: Set<Text> = Set(),
@@ -106,11 +156,20 @@ fn Auditor.catch_up(edit self, edit farm: Farm) {
     // A second's alerts come after whatever the stall did in it.
     (time, event) = (number(line, "time"), field(line, "event"))
     @watch(if event == "overdue" { time } else { time - 1 })
+
+    // The end of a wash comes before all of that.
+    expect (event == "washed") == (@dairy.washed_at is some(end) and time >= end)
     match event[..] {
       "admitted" => @check_admission(line)
       "released" => @check_release(line)
       "cup" => @note_cup(line)
       "milked" => @check_milking(line)
+      "sent" => @check_sending(line)
+      "collected" => expect @collection_owed.take() == line.trim_prefix("id={@seen} ")
+      "washed" => {
+        @dairy.check_wait(time - 1)
+        expect @dairy.washed_at.take() == time
+      }
       "rinsed" => expect @dirty_since.take() == time - 180
       "overdue" => @check_alert(line)
       else => {}
@@ -126,6 +185,21 @@ fn Auditor.catch_up(edit self, edit farm: Farm) {
   @watch(now)
   expect @alerts_owed.is_empty()
   @check_overdue_list(edit farm, now)
+  @check_dairy(edit farm, status)
+}
+
+fn Auditor.check_dairy(edit self, edit farm: Farm, status: Str) {
+  expect @collection_owed is none
+  @dairy.check_wait(number(status, "time"))
+  expect (field(status, "state") == "stopped") == (@dairy.jar is not none)
+  if @dairy.jar is some(jar) {
+    expect status.ends_with(" state=stopped cow={jar.cow} jar={jar.grams}")
+  }
+
+  expect @milked == @delivered.values().sum() + (@dairy.jar?.grams else 0)
+  expect send(edit farm, "TANK")
+    == "OK load={@dairy.loads.size} level={@dairy.level()} capacity={@dairy.capacity}"
+      + " state={if @dairy.washed_at is none { "ready" } else { "washing" }}"
 }
 
 // Works out the alerts of each whole minute up to a time.
@@ -175,7 +249,7 @@ fn Auditor.check_cow(self, edit farm: Farm, cow: Int) {
 }
 
 fn Auditor.check_admission(edit self, line: Str) {
-  expect @visit is none and @dirty_since is none
+  expect @visit is none and @dirty_since is none and @dairy.jar is none
   (cow, time, feed) = (number(line, "cow"), number(line, "time"), number(line, "feed"))
   edit record = @records.get(cow) else panic("no such cow")
   elapsed = time - record.emptied_at
@@ -199,7 +273,7 @@ fn Auditor.check_admission(edit self, line: Str) {
 }
 
 fn Auditor.check_release(edit self, line: Str) {
-  expect @visit is none and @dirty_since is none
+  expect @visit is none and @dirty_since is none and @dairy.jar is none
   record = @records.get(number(line, "cow")) else panic("no such cow")
   elapsed = number(line, "time") - record.emptied_at
   verdict = field(line, "verdict")
@@ -230,9 +304,16 @@ fn Auditor.check_milking(edit self, line: Str) {
 
   is_unusual = field(line, "unusual") != "no"
   for i, teat in teats { @check_finding(line, teat, visit.healths[i]) }
-  expect to == if visit.was_held { "drain" } else if is_unusual { "bucket" } else { "tank" }
-  @delivered.get_or_insert(to, 0) += grams
-  if to != "tank" { @dirty_since = number(line, "time") }
+  is_washing = @dairy.washed_at is not none
+  must_wait = grams > 0 and (is_washing or not @dairy.has_room(grams))
+  undiverted: Str = if must_wait { "jar" } else { "tank" }
+  expect to == if visit.was_held { "drain" } else if is_unusual { "bucket" } else { undiverted }
+  if must_wait {
+    @met.add("{to} while {if is_washing { "washing" } else { "full" }}")
+  }
+
+  @milked += grams
+  @deliver(line)
 
   edit record = @records.get(visit.cow) else panic("no such cow")
   record.is_incomplete = visit.cups.any(cup => field(cup, "result") != "done")
@@ -249,6 +330,28 @@ fn Auditor.check_milking(edit self, line: Str) {
 
     estimate = after
   }
+}
+
+fn Auditor.check_sending(edit self, line: Str) {
+  expect @dairy.jar_due() == number(line, "time")
+  jar = @dairy.jar.take() else panic("milk was sent from an empty jar")
+  to: Str = if jar.was_held { "drain" } else { "tank" }
+  expect line.ends_with(" event=sent cow={jar.cow} yield={jar.grams} to={to}")
+  @met.add("sent to {to}")
+  @deliver(line)
+}
+
+// Puts the milk of a `milked` or `sent` event where it says.
+fn Auditor.deliver(edit self, line: Str) {
+  (cow, grams, time) = (number(line, "cow"), number(line, "yield"), number(line, "time"))
+  to = field(line, "to")
+  if to == "jar" {
+    @dairy.jar = WaitingMilk { cow, grams, seen_at: time }
+    return
+  }
+
+  @delivered.get_or_insert(to, 0) += grams
+  if to == "tank" { @dairy.pour(cow, grams) } else { @dirty_since = time }
 }
 
 fn Auditor.check_finding(edit self, line: Str, teat: Str, healths: [Text]) {
@@ -308,13 +411,50 @@ fn Auditor.meddle(edit self, edit farm: Farm, edit rng: Rng, permit_step: Int = 
     visit.was_held = visit.was_held or record.is_held
     for i, health in record.healths { visit.healths[i].push_unique(health) }
   }
+
+  if edit @dairy.jar is some(jar) and jar.cow == cow {
+    jar.was_held = jar.was_held or record.is_held
+  }
 }
 
-fn audit(size: HerdSize, seed: Int, requests: Int) -> Auditor {
+// Sends a random request about the tank or its loads, and checks the reply.
+fn Auditor.meddle_with_tank(edit self, edit farm: Farm, edit rng: Rng) {
+  (now, level) = (number(send(edit farm, "STATUS"), "time"), @dairy.level())
+  match rng.below(10) {
+    0 if level == 0 => expect send(edit farm, "COLLECT") == "ERR empty"
+    0 => {
+      fields = "load={@dairy.loads.size} yield={level}"
+      expect send(edit farm, "COLLECT") == "OK {fields}"
+      @collection_owed = "time={now} event=collected {fields}"
+      @dairy.loads.push([])
+      @dairy.washed_at = now + 1_800
+    }
+    1 | 2 => {
+      // Most are within a gram of the level, or of what the jar's milk needs.
+      needed = level + (@dairy.jar?.grams else 0)
+      capacity = max([0, 50_000, level, needed][rng.below(4)] + rng.between(-1, 1), 0)
+      is_valid = capacity == 0 or capacity >= max(level, 50_000)
+      expect send(edit farm, "CAPACITY {capacity}") == if is_valid { "OK" } else { "ERR bad" }
+      if is_valid { @dairy.capacity = capacity }
+    }
+    3 => if edit @dairy.jar is some(jar) and rng.chance(0.3) {
+      send_all(edit farm, ["HOLD {jar.cow}", "UNHOLD {jar.cow}"])
+      jar.was_held = true
+      @records[jar.cow].is_held = false
+    }
+    else => {
+      load = rng.between(0, @dairy.loads.size + 1)
+      expect send(edit farm, "LOAD {load}") == @dairy.listing(load)
+    }
+  }
+}
+
+fn audit(size: HerdSize, seed: Int, requests: Int, has_tanker: Bool = false) -> Auditor {
   var farm = Farm(size, seed), rng = random.stream(seed, 1)
   var auditor = Auditor(edit farm)
   for _ in 0..requests {
     auditor.meddle(edit farm, edit rng)
+    if has_tanker { auditor.meddle_with_tank(edit farm, edit rng) }
     send_all(edit farm, ["ADVANCE {rng.below([2, 200, 2_000][rng.below(3)])}"])
     auditor.catch_up(edit farm)
     auditor.check_cow(edit farm, rng.between(1, size))
@@ -373,6 +513,15 @@ test "the rules hold for cows whom a crowded stall keeps waiting for over a day"
 
 test "the rules hold for any seed" (seed: Int) { _ = audit(2, seed, 40) }
 
+test "the rules hold while the tank fills up, is collected and is washed" {
+  auditor = audit(each(20, 60), each(0..3), 3_000, has_tanker: true)
+  for case in ["jar while full", "jar while washing", "sent to tank", "sent to drain"] {
+    expect auditor.met.has(case)
+  }
+
+  expect auditor.met.has("drain while washing") and auditor.met.has("bucket while washing")
+}
+
 test "the rules hold for a herd that keeps the stall busy" {
   auditor = audit(120, 1, 1_500)
   for teat in teats {
@@ -390,6 +539,8 @@ test "the extremes of every number are either refused or safe to run with" {
     "PERMIT 1 {n} {n} {n}",
     "PERMIT 1 0 0 {n}",
     "ADVANCE {n}",
+    "CAPACITY {n}",
+    "LOAD {n}",
   ] {
     reply = send(edit farm, request)
     expect reply.starts_with("OK") or reply is "ERR bad" | "ERR missing"
