@@ -129,3 +129,39 @@ test "once a hold is confirmed, the tank gets none of her milk, whatever other c
     expect number(status, "tank") == number(at_hold, "tank") and number(status, "drain") > 0
   })
 }
+
+test "of tankers that come at once, one gets the whole load and the others get nothing" {
+  with_server(() => {
+    expect send("setup", "ADVANCE 40000") == "OK time=40000"
+    (level, listing) = (number(send("setup", "TANK"), "level"), send("setup", "LOAD 1"))
+    replies = simulate(only: [], () => tasks.map_index(3, i => send("tanker-{i}", "COLLECT")))
+    expect replies.sorted() == ["ERR empty", "ERR empty", "OK load=1 yield={level}"]
+    expect send("setup", "LOAD 1") == listing
+  })
+}
+
+test "waiting milk goes to one place when a hold, more room and the clock all come at once" {
+  with_server(() => {
+    for request in ["CAPACITY 50000", "ADVANCE 86400"] {
+      expect send("setup", request).starts_with("OK")
+    }
+
+    before = send("setup", "STATUS")
+    (cow, jar) = (number(before, "cow"), number(before, "jar"))
+    (at_hold, _, _) = simulate(
+      only: [],
+      () => tasks.all(
+        () => send("vet", "HOLD {cow}\nSTATUS\nUNHOLD {cow}"),
+        () => send("clock", "ADVANCE 1"),
+        () => send("farmer", "CAPACITY 0"),
+      ),
+    )
+
+    expect send("setup", "ADVANCE 1") == "OK time=86402"
+    status = send("setup", "STATUS")
+    gains = ["tank", "drain"].map(place => number(status, place) - number(before, place))
+    expect gains
+      == if number(at_hold, "tank") == number(before, "tank") { [0, jar] } else { [jar, 0] }
+    expect number(send("setup", "TANK"), "level") == number(status, "tank")
+  })
+}

@@ -60,6 +60,45 @@ fn run_largest_farm(port: net.Port) {
   if events.size != 1_000 or events[0].starts_with("id=1 ") { panic("wrong page of events") }
 }
 
+fn number(line: Str, key: Str) -> Int {
+  line.words().filter_map(word => word.strip_prefix("{key}=")?.to_int()).first()
+    else panic("{line} has no {key}")
+}
+
+// Checks that a load's lines add up, and returns them.
+fn trace_load(edit client: listener.Connection, load: Int, grams: Int) -> List<Text> {
+  lines = ask_for_listing(edit client, "LOAD {load}")
+  if lines.sum(line => number(line, "yield")) != grams { panic("load {load} doesn't add up") }
+  lines
+}
+
+// Fills the largest tank until the stall stops, and then collects more loads than are kept.
+fn collect_largest_loads(port: net.Port) {
+  socket = net.connect("127.0.0.1", port)
+  var client = listener.wrap_outgoing(socket.id(), 60s)
+  for cow in 1..=1_000 { _ = ask(edit client, "UNHOLD {cow}", "OK") }
+  _ = ask(edit client, "CAPACITY 100000000", "OK")
+  for _ in 0..45 { _ = ask(edit client, "ADVANCE 86400", "OK") }
+
+  jar = number(ask(edit client, "STATUS", "OK "), "jar")
+  grams = number(ask(edit client, "COLLECT", "OK load=1 "), "yield")
+  if not grams <= 100_000_000 < grams + jar { panic("the stall stopped at the wrong level") }
+  first = trace_load(edit client, 1, grams)
+  if first.size != 1_000 { panic("some cows aren't in the load") }
+
+  // The milking that has waited for each wash makes the next load.
+  for load in 2..=1_001 {
+    if ask_for_listing(edit client, "LOAD 1") != first { panic("a collected load has changed") }
+    while number(ask(edit client, "TANK", "OK "), "level") == 0 {
+      _ = ask(edit client, "ADVANCE 1800", "OK")
+    }
+
+    _ = trace_load(edit client, load, number(ask(edit client, "COLLECT", "OK "), "yield"))
+  }
+
+  _ = ask(edit client, "LOAD 1", "ERR missing")
+}
+
 fn poll_with_many_clients(port: net.Port) {
   _ = tasks.map_index(100, i => {
     socket = net.connect("127.0.0.1", port)
@@ -81,6 +120,7 @@ fn main() {
   if Exec.stream(server, :output)?.next() is none { panic("the server didn't start") }
 
   run_largest_farm(port)
+  collect_largest_loads(port)
   poll_with_many_clients(port)
   if exec.stop(server, :term, 10s) is not :exited(0) { panic("the server didn't stop cleanly") }
 }
