@@ -37,17 +37,30 @@ pub spec fn Event.is_diversion(self) -> Bool {
   }
 }
 
-pub spec fn milk_in(events: [Event], to: Destination) -> Int {
-  events.sum(event => event.milk_for(to))
+// An amount of milk that the reports account for: all that has been sent to a destination, or what
+// one cow has in the jar, or in all the loads.
+pub type Account = total(Destination) | jar(CowId) | loads(CowId)
+
+pub spec fn milk_in(events: [Event], account: Account) -> Int {
+  events.sum(event => event.milk_for(account))
 }
 
 pub spec fn feed_in(events: [Event], id: CowId) -> Int { events.sum(event => event.feed_for(id)) }
 
-pub spec fn Event.milk_for(self, to: Destination) -> Int {
+pub spec fn Event.milk_for(self, account: Account) -> Int {
   match self {
-    :milked(milking) if milking.destination == to => milking.yields.sum()
-    :sent(_, grams, destination) if destination == to => grams
+    :milked(milking) if account.gets(milking.cow, milking.destination) => milking.yields.sum()
+    :sent(cow, grams, to) if account.gets(cow, to) => grams
+    :sent(cow, grams, _) if account == :jar(cow) => -grams
     else => 0
+  }
+}
+
+spec fn Account.gets(self, cow: CowId, to: Destination?) -> Bool {
+  match self {
+    :total(destination) => to == destination
+    :jar(id) => id == cow and to is none
+    :loads(id) => id == cow and to is some(:tank)
   }
 }
 

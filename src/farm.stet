@@ -3,13 +3,12 @@
 import shared_state { SharedState, Visitor }
 import ./cow { Cow, Setting }
 import ./cup { Signal }
-import ./events { Event, feed_in, milk_in }
+import ./events { Account, Event, feed_in, milk_in }
 import ./herd { Herd, HerdSize, is_ahead, is_waiting, keeps_place }
 import ./journal { Journal }
 import ./load { Load }
 import ./overdue { Watch }
-import ./routing { Destination }
-import ./stall { eaten_on, is_held, Stall }
+import ./stall { eaten_on, is_held, milk_at, Stall }
 import ./tank { Capacity, Tank }
 import ./units { CowId, minute, Seconds, Time }
 
@@ -30,8 +29,11 @@ pub type Farm {
     every id: CowId { is_held(@stall.cows, id) == is_held(old @stall.cows, id) }
   }
 
-  // **The reports add up** to the milk at each destination, and to what each cow ate on each day.
-  claim every to: Destination { @journal.milk_for(to) == @stall.totals.at(to) }
+  // **The reports add up** to the milk at each destination, to each cow's milk in the jar and in
+  // the loads, and to what each cow ate on each day.
+  claim every account: Account {
+    @journal.milk_for(account) == milk_at(@stall, @tank, account)
+  }
   claim every id: CowId, date: Int {
     @journal.feed_for(id, date) == eaten_on(@stall.cows, id, date)
   }
@@ -97,23 +99,31 @@ inline fn Farm.pass_second(edit self) {
       or (old @stall.phase is :milking(_) | :stopped(_) and @stall.phase is :rinsing(180))
   }
 
-  prove accounts_for(events, old @stall, @stall, @now)
+  prove accounts_for_feed(events, old @stall, @stall, @now)
+  prove every account: Account {
+    milk_in(events, account)
+      == milk_at(@stall, @tank, account) - milk_at(old @stall, old @tank, account)
+  }
+
   @journal.add_all(@now, events)
 }
 
-// Whether a second's events report just the milk that was sent and the feed that was eaten in it.
-spec fn accounts_for(events: [Event], before: Stall, after: Stall, now: Time) -> Bool {
-  (every to: Destination {
-    milk_in(events, to) == after.totals.at(to) - before.totals.at(to)
-  })
-    and every id: CowId, date: Int {
-      eaten_on(after.cows, id, date) - eaten_on(before.cows, id, date)
-        == if date == now / 86_400 { feed_in(events, id) } else { 0 }
-    }
+// Whether a second's events report just the feed that was eaten in it.
+spec fn accounts_for_feed(events: [Event], before: Stall, after: Stall, now: Time) -> Bool {
+  every id: CowId, date: Int {
+    eaten_on(after.cows, id, date) - eaten_on(before.cows, id, date)
+      == if date == now / 86_400 { feed_in(events, id) } else { 0 }
+  }
 }
 
 fn open_gate(edit stall: Stall, edit herd: Herd, now: Time, edit events: List<Event>) {
-  claim if (old events).is_empty() { accounts_for(events, old stall, stall, now) }
+  proved require stall.phase is :idle
+  claim if (old events).is_empty() { accounts_for_feed(events, old stall, stall, now) }
+  claim if (old events).is_empty() {
+    every account: Account { milk_in(events, account) == 0 }
+  }
+
+  claim stall.totals == (old stall).totals and stall.phase is not :stopped(_)
 
   // **The queue.** The cow who is reported is the one at the front, and only she leaves the queue.
   // If nobody is reported, nobody was waiting.
@@ -144,7 +154,14 @@ fn run_stall(
   now: Time,
   edit events: List<Event>,
 ) {
-  claim if (old events).is_empty() { accounts_for(events, old stall, stall, now) }
+  claim if (old events).is_empty() { accounts_for_feed(events, old stall, stall, now) }
+  claim if (old events).is_empty() {
+    every account: Account {
+      milk_in(events, account)
+        == milk_at(stall, tank, account) - milk_at(old stall, old tank, account)
+    }
+  }
+
   claim every id: CowId { keeps_place((old herd).animals, herd.animals, id) }
 
   signals: [Signal; 4] = if stall.phase is :milking(visit) {

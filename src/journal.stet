@@ -1,7 +1,6 @@
 // The latest events, numbered from 1 without gaps so that a poller can tell if it has missed any.
 import shared_state { Queue, Visitor }
-import ./events { Event, feed_in, milk_in }
-import ./routing { Destination }
+import ./events { Account, Event, feed_in, milk_in }
 import ./units { CowId, Time }
 
 pub data Entry { id: Size, time: Time, event: Event }
@@ -13,9 +12,9 @@ pub type Journal {
   pub readonly history: ProofOnly<List<Entry>> = proof_only([]),  // Even those that were dropped.
 }
 
-// All the milk that has ever been reported for a destination.
-pub spec fn Journal.milk_for(self, to: Destination) -> Int {
-  @history.sum(entry => entry.event.milk_for(to))
+// All the milk that has ever been reported for an account.
+pub spec fn Journal.milk_for(self, account: Account) -> Int {
+  @history.sum(entry => entry.event.milk_for(account))
 }
 
 // All the feed that has been reported for a cow on one day.
@@ -40,8 +39,8 @@ pub fn Journal.add_all(edit self, time: Time, events: [Event]) {
     (old @history).has(entry) or (entry.time == time and events.has(entry.event))
   }
 
-  claim every to: Destination {
-    @milk_for(to) == (old self).milk_for(to) + milk_in(events, to)
+  claim every account: Account {
+    @milk_for(account) == (old self).milk_for(account) + milk_in(events, account)
   }
 
   claim every id: CowId, date: Int {

@@ -1,7 +1,6 @@
 // Raises one alert each time a cow becomes overdue.
 import ./cow { Cow }
-import ./events { Event, feed_in, milk_in }
-import ./routing { Destination }
+import ./events { Account, Event, feed_in, milk_in }
 import ./units { CowId, Time }
 
 pub type Watch { alerted: Set<CowId> = Set() }
@@ -21,7 +20,7 @@ pub fn Watch.check(edit self, cows: Map<CowId, Cow>, now: Time, edit events: Lis
   }
 
   // It reports nothing else.
-  claim every to: Destination { milk_in(events, to) == milk_in(old events, to) }
+  claim every account: Account { milk_in(events, account) == milk_in(old events, account) }
   claim every id: CowId { feed_in(events, id) == feed_in(old events, id) }
   claim (old events).is_prefix_of(events) and every event in events[(old events).size..] {
     event is :overdue(id, elapsed) and cows.get(id) is some(cow) and elapsed == now - cow.emptied_at

@@ -2,7 +2,7 @@
 import ./cluster { Cluster }
 import ./cow { Cow, Setting }
 import ./cup { Signal }
-import ./events { Event, feed_in, milk_in, Milking }
+import ./events { Account, Event, feed_in, milk_in, Milking }
 import ./feed { total_on }
 import ./quality { Finding }
 import ./routing { Destination, Totals }
@@ -126,6 +126,15 @@ pub spec fn Phase.milk_owner(self) -> CowId? {
 
 pub spec fn Phase.is_marked(self) -> Bool {
   (self is :milking(visit) and visit.was_held) or (self is :stopped(jar) and jar.was_held)
+}
+
+// The milk that's really there.
+pub spec fn milk_at(stall: Stall, tank: Tank, account: Account) -> Int {
+  match account {
+    :total(to) => stall.totals.at(to)
+    :jar(id) => if stall.phase is :stopped(jar) and jar.cow == id { jar.grams } else { 0 }
+    :loads(id) => tank.milk_from(id)
+  }
 }
 
 pub spec fn eaten_on(cows: Map<CowId, Cow>, id: CowId, date: Int) -> Int {
@@ -290,8 +299,9 @@ pub fn Stall.tick(
   }
 
   // No other event reports any milk, and none reports feed.
-  claim every to: Destination {
-    milk_in(events, to) - milk_in(old events, to) == @totals.at(to) - (old @totals).at(to)
+  claim every account: Account {
+    milk_in(events, account) - milk_in(old events, account)
+      == milk_at(self, tank, account) - milk_at(old self, old tank, account)
   }
 
   claim every id: CowId { feed_in(events, id) == feed_in(old events, id) }
