@@ -29,6 +29,26 @@ pub type Farm {
     every id: CowId { is_held(@stall.cows, id) == is_held(old @stall.cows, id) }
   }
 
+  // While a cow is on hold, none of her milk is added to any load.
+  claim every method {
+    every id: CowId {
+      if is_held(old @stall.cows, id) { @tank.milk_from(id) == (old @tank).milk_from(id) }
+    }
+  }
+
+  // **The tank.** Its loads add up to all that it has been sent. A collected one never changes.
+  claim @stall.totals.tank == @tank.history.sum(load => load.grams) + @tank.load.grams
+  claim every method except [collect] { identical(@tank.history, old @tank.history) }
+  claim every method except [set_capacity] { @tank.capacity == old @tank.capacity }
+
+  // It's being washed for the 1,800 seconds after a collection, and never for longer.
+  claim every entry in @journal.history {
+    if entry.event is :collected(_, _) and @now < entry.time + 1_800 {
+      @tank.wash_ends_at == entry.time + 1_800
+    }
+  }
+  claim if @tank.wash_ends_at is some(time) { @now < time <= @now + 1_800 }
+
   // **The reports add up** to the milk at each destination, to each cow's milk in the jar and in
   // the loads, and to what each cow ate on each day.
   claim every account: Account {
@@ -71,6 +91,17 @@ pub fn Farm.set_capacity(edit self, capacity: Capacity) -> Bool { @tank.set_capa
 
 // Returns the load that the tanker takes, or none if the tank is empty.
 pub fn Farm.collect(edit self) -> Load? {
+  claim (result is none) == (old @tank.load.grams == 0)
+  claim if result is some(load) {
+    identical(load, old @tank.load)
+      and identical(@tank.history, old @tank.history + [load])
+      and @journal.history.last() is some(entry)
+      and entry.time == @now
+      and entry.event == :collected(load.number, load.grams)
+  } else {
+    identical(self, old self)
+  }
+
   load = try @tank.collect(@now)
   @journal.add(@now, :collected(load.number, load.grams))
   load
@@ -82,6 +113,9 @@ pub fn Farm.advance(edit self, seconds: Seconds) {
 
 // As a call, this costs a tenth more.
 inline fn Farm.pass_second(edit self) {
+  // Milk doesn't wait through a second in which it could have been sent.
+  claim if @stall.phase is :stopped(jar) { not jar.was_held and not @tank.can_take(jar.grams) }
+
   @now += 1
   if @tank.finish_wash(@now) { @journal.add(@now, :washed) }
 
@@ -93,6 +127,7 @@ inline fn Farm.pass_second(edit self) {
   }
 
   if @now % minute == 0 { @watch.check(@stall.cows, @now, edit events) }
+  prove every event in events { event is not :collected(_, _) }
   prove every event in events { not event.is_passage() or old @stall.phase is :idle }
   prove every event in events {
     not event.is_diversion()
@@ -162,6 +197,7 @@ fn run_stall(
     }
   }
 
+  claim tank.wash_ends_at == (old tank).wash_ends_at
   claim every id: CowId { keeps_place((old herd).animals, herd.animals, id) }
 
   signals: [Signal; 4] = if stall.phase is :milking(visit) {

@@ -253,6 +253,26 @@ pub fn Stall.tick(
     @totals == old @totals
   }
 
+  // Milk waits exactly when it's bound for the tank and the tank can't take it.
+  claim if old @phase is :milking(_)
+      and events.last() is some(:milked(milking))
+      and @phase is not :milking(_) {
+    milking.destination is some(:drain | :bucket)
+      or (milking.destination is none) == not (old tank).can_take(milking.yields.sum())
+  }
+
+  claim if old @phase is :stopped(jar) {
+    (@phase == old @phase) == (not jar.was_held and not (old tank).can_take(jar.grams))
+  }
+
+  // What the tank gains is one milking of the load that's being filled, under the cow who gave it.
+  claim if @totals.tank == old @totals.tank {
+    identical(tank, old tank)
+  } else {
+    (old @phase).milk_owner() is some(id)
+      and tank.load.follows((old tank).load, id, @totals.tank - old @totals.tank)
+  }
+
   // Each cup takes in its own signal. The report has what all of a cup's samples come to.
   claim if old @phase is :milking(visit) {
     if @phase is :milking(later) {
@@ -306,9 +326,10 @@ pub fn Stall.tick(
 
   claim every id: CowId { feed_in(events, id) == feed_in(old events, id) }
 
-  // It reports nobody at the gate, and no diverted milk without starting a rinse.
+  // It reports nobody at the gate, no tanker, and no diverted milk without starting a rinse.
   claim (old events).is_prefix_of(events) and every event in events[(old events).size..] {
     not event.is_passage()
+      and event is not :collected(_, _)
       and if event.is_diversion() {
         old @phase is :milking(_) | :stopped(_) and @phase is :rinsing(180)
       }
