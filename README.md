@@ -2,7 +2,8 @@
 
 A simulated milking robot and a made-up herd, for testing farm software over TCP. Cows wander in
 when they please. The robot admits or releases each one, feeds her, milks her four teats
-independently, and sends the milk to the tank, the drain or a bucket.
+independently, and sends the milk to the tank, the drain or a bucket. A tanker collects the tank's
+milk in loads, each of which can be traced to its cows.
 
     stet build
     tmp/main --listen 127.0.0.1:9000 --speed 0
@@ -95,14 +96,25 @@ twice running keeps its old rate, and so does one that's always milked again wit
 
 ## What's proved
 These hold for every input on which the program doesn't panic.
-- **Holds.** The tank gets milk only as a milking ends, and never if the cow was on hold at any
-  moment of her visit. A `HOLD` line for a cow of the herd is always run, and puts her on hold in
-  the stall. Nothing lifts a hold but her own `UNHOLD`. That the change is then kept for the next
-  request, and that the reply is `OK`, are only tested.
-- **Destinations.** Each destination gains exactly the yield that's reported for it. Milk goes to
-  the tank exactly when there was no hold and nothing unusual was found.
-- **The reports add up.** Over a whole run, the milk in the events is what each destination holds,
-  and their feed is what each cow ate on each day.
+- **Holds.** The tank gets milk only as a milking ends or from the jar, and never if the cow was on
+  hold at any moment from her admission until then. A `HOLD` line for a cow of the herd is always
+  run, and puts her on hold in the stall. Nothing lifts a hold but her own `UNHOLD`. That the change
+  is then kept for the next request, and that the reply is `OK`, are only tested.
+- **Destinations.** Each destination gains exactly the yield that's reported for it. Milk is bound
+  for the tank exactly when there was no hold and nothing unusual was found.
+- **The tank.** It never holds more than its capacity. A collection takes all that's in it, and it
+  then takes no milk until its wash ends, exactly 1,800 seconds later. The `washed` event is only
+  tested.
+- **The jar.** Milk waits exactly when it's bound for the tank, is more than 0 grams, and the tank is
+  being washed or hasn't room for all of it. It's sent in the first second in which that's no longer
+  so, or to the drain in the second after its cow is put on hold. Until then nobody passes the gate.
+- **Loads.** Milk that enters the tank counts as one milking of its own cow, in the load that's being
+  filled. A load's cows add up to its yield, and all the loads to what the tank has been sent. A
+  collected load never changes, and the latest 1,000 are found by their numbers. Listing a load's
+  cows in order is only tested.
+- **The reports add up.** Over a whole run, the milk in the events is what each destination has been
+  sent, and what each cow has in the jar and in all the loads. Their feed is what each cow ate on
+  each day.
 - **Unusual milk.** A quarter is reported exactly when, in some second of that visit in which its
   milk flowed, its own cup's sensors saw blood or a conductivity 15% or more over its normal. That
   normal is never moved by unusual milk.
@@ -138,8 +150,9 @@ give the sensors, the starting records, the clock's speed, the arm, how much fee
 seed repeats its run, and that requests other than `HOLD` and `UNHOLD` reach the right rule.
 
 src/farm.tests audits long random runs, with troubles in any quarter. From the replies and the
-starting yields, it works out every verdict, expected yield, portion, overdue alert and `OVERDUE`
-listing for itself. src/herd.tests compares the queue with a plain list.
+starting yields, it works out every verdict, expected yield, portion, overdue alert, wait in the jar,
+and `OVERDUE`, `TANK` and `LOAD` reply for itself. src/herd.tests compares the queue with a plain
+list.
 
 Some things are only checked at run time, where a failure panics: that no sum overflows, that a cow
 is only greeted at an idle stall, and that a ration's day never goes backward. A request that panics
@@ -148,6 +161,7 @@ changes nothing, but a panic while the clock runs by itself ends the server.
 ## The code
 - **The robot** is stall.stet, with cow, admission, forecast, feed, cluster, cup, quality, routing
   and overdue. It knows the animals only by their starting records and its cups' sensors.
+- **The tank** is tank.stet, with load.
 - **The animals** are herd.stet and animal.stet.
-- **farm.stet** runs both a second at a time, and keeps the events in a journal.
+- **farm.stet** runs them all a second at a time, and keeps the events in a journal.
 - **The server** is main.stet, with talk, protocol, queries, commands and pace.
