@@ -127,13 +127,20 @@ inline fn Farm.pass_second(edit self) {
   }
 
   if @now % minute == 0 { @watch.check(@stall.cows, @now, edit events) }
+
+  // The clock begins no wash. Without these steps, the proof takes minutes.
   prove every event in events { event is not :collected(_, _) }
+
+  // A rinse keeps the gate shut, since only an idle stall opens it.
   prove every event in events { not event.is_passage() or old @stall.phase is :idle }
+
+  // Every diversion begins a full rinse.
   prove every event in events {
     not event.is_diversion()
       or (old @stall.phase is :milking(_) | :stopped(_) and @stall.phase is :rinsing(180))
   }
 
+  // This second's events account for all the feed and the milk that moved in it.
   prove accounts_for_feed(events, old @stall, @stall, @now)
   prove every account: Account {
     milk_in(events, account)
