@@ -13,8 +13,8 @@ None.
 5. A cow who is due is milked, and one who isn't is released. An incompletely milked cow may return
    early, and an overdue cow is never turned away.
 6. Each cup comes off when its own flow fades, whatever the other three are doing.
-7. The reports add up: every gram of milk is in one milking's report, and in just one place: the jar,
-   the drain, the bucket, or one load, under the cow who gave it.
+7. The reports add up: every gram of milk is in one milking's report, and in just one place: the
+   jar, the drain, the bucket, or one load, under the cow who gave it.
 8. No cow passes the gate before one who was already waiting when she joined the queue, even if they
    joined in the same farm second.
 9. The same seed, with the same requests in the same order at the same farm times, gives the same
@@ -60,12 +60,12 @@ None.
 - A rinse takes 3 minutes, and a released cow takes 20 seconds to walk through.
 - Milk only leaves the jar as the clock runs. So a `CAPACITY` that makes room sends it in the next
   second, and not at all if it's undone, or the cow is put on hold, before then.
-- `COLLECT` leaves the jar's milk for the next load. During a wash the tank is empty, so `COLLECT` is
-  `ERR empty` and the wash isn't restarted.
-- A `LOAD` whose number has a sign, or is too large for 64 bits, is `ERR bad`, as for a cow's number.
+- `COLLECT` leaves the jar's milk for the next load. During a wash the tank is empty, so `COLLECT`
+  is `ERR empty` and the wash isn't restarted.
+- A `LOAD` whose number has a sign, or is too large for 64 bits, is `ERR bad`, like a cow's.
 - Cows who wander up in the same second join the queue lowest number first, and ahead of any cow
   who is fetched in that second.
 - Quarters also get troubles by chance, which pass in a few days. One set by `HEALTH` lasts until
   it's changed.
-- Nothing is saved across a restart, which makes a new farm from the seed, with an empty tank that has
-  no limit, no collected loads and no holds.
+- Nothing is saved across a restart, which makes a new farm from the seed, with an empty tank that
+  has no limit, no collected loads and no holds.

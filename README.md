@@ -105,12 +105,13 @@ These hold for every input on which the program doesn't panic.
 - **The tank.** It never holds more than its capacity. A collection takes all that's in it, and it
   then takes no milk until its wash ends, exactly 1,800 seconds later. The `washed` event is only
   tested.
-- **The jar.** Milk waits exactly when it's bound for the tank, is more than 0 grams, and the tank is
-  being washed or hasn't room for all of it. It's sent in the first second in which that's no longer
-  so, or to the drain in the second after its cow is put on hold. Until then nobody passes the gate.
-- **Loads.** Milk that enters the tank counts as one milking of its own cow, in the load that's being
-  filled. A load's cows add up to its yield, and all the loads to what the tank has been sent. A
-  collected load never changes, and the latest 1,000 are found by their numbers. Listing a load's
+- **The jar.** Milk waits exactly when it's bound for the tank, is more than 0 grams, and the tank
+  is being washed or hasn't room for all of it. It's sent in the first second in which the tank can
+  take it, or to the drain in the second after its cow is put on hold. Until then nobody passes the
+  gate.
+- **Loads.** Milk that enters the tank counts as one milking of its own cow, in the load that's
+  being filled. A load's cows add up to its yield, and all the loads to what the tank has been sent.
+  A collected load never changes, and the latest 1,000 are found by their numbers. Listing a load's
   cows in order is only tested.
 - **The reports add up.** Over a whole run, the milk in the events is what each destination has been
   sent, and what each cow has in the jar and in all the loads. Their feed is what each cow ate on
