@@ -1,7 +1,11 @@
 # Notes
 
 ## Open questions
-None.
+- May a minimum portion take a cow past her daily allowance? The ticket for `PORTION` says that she
+  gets her minimum "whatever the hour and whatever her verdict", but doesn't mention the allowance,
+  and SPEC.md says that no cow gets more than that. So the allowance wins: if less than her minimum
+  is left of it, she gets just what's left, which may be nothing. With `--cows 1 --seed 1` and
+  `PORTION 1 4000`, her first day's portions are 4,000, 2,000 and 0. `FEED` can give her more.
 
 ## Rules that must always hold
 1. Milk never reaches the main tank if its cow was on hold at any moment from her admission until it
@@ -9,7 +13,8 @@ None.
 2. Milk that looks unusual for its cow never reaches the main tank. All other milk that isn't held
    does, in the first second in which the tank can take it.
 3. After any diverted milk, the line is rinsed in full before the next cow comes in.
-4. No cow gets more than her daily feed allowance, however often she visits.
+4. No cow gets more than her daily feed allowance, however often she visits, and whatever her
+   minimum portion.
 5. A cow who is due is milked, and one who isn't is released. An incompletely milked cow may return
    early, and an overdue cow is never turned away.
 6. Each cup comes off when its own flow fades, whatever the other three are doing.
@@ -25,6 +30,9 @@ None.
 12. The tank never holds more than its capacity, and takes no milk while it's being washed.
 13. A collected load never changes.
 14. No cow passes the gate while milk waits in the jar.
+15. A minimum portion only ever raises the portion that a cow would have got at that visit, and
+    never touches another cow's.
+16. The feed that's reported is exactly what she gets.
 
 ## Other rules
 - An incompletely milked cow may return at once: unless she's blocked, she's admitted on her next
@@ -41,7 +49,12 @@ None.
   hold more than one allowance.
 - A third of the allowance is available at midnight, and the rest is released evenly until 16:00.
   What she doesn't collect isn't carried into the next day.
-- If her allowance is lowered below what she has eaten, she gets no more that day.
+- A minimum portion draws on the part of the day's allowance that hasn't been released yet. Her
+  later portions are worked out from what she has really eaten, so they may be smaller.
+- A minimum above her allowance is accepted, and so is an allowance below her minimum. Neither
+  setting changes the other.
+- If her allowance is lowered below what she has eaten, she gets no more that day, even with a
+  minimum portion.
 - One arm attaches the cups in turn. An attempt takes 10 seconds, and a cup gets three in all,
   counting those after a kick.
 - A cup comes off after 10 seconds under 2 grams a second. After 15 minutes on the teat in all, it
