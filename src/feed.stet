@@ -6,6 +6,8 @@ pub type Allowance = Int where 0 <= it <= 100_000
 // A larger meal would upset her rumen.
 const max_portion = 4_000
 
+pub type Portion = Int where 0 <= it <= max_portion
+
 // The allowance is released evenly through the day, but this far ahead of the clock, so that her
 // last visit of the day can finish it.
 const head_start = 8 * hour
@@ -14,6 +16,7 @@ pub data Meal { date: Int, grams: Grams }
 
 pub type Ration {
   pub readonly allowance: Allowance = 6_000,
+  pub readonly min_portion: Portion = 0,
   date: Int = 0,  // The day of her last meal, counted from 0.
   eaten: Grams = 0,
   pub readonly meals: ProofOnly<List<Meal>> = proof_only([]),  // Every meal that she has ever had.
@@ -30,6 +33,8 @@ pub fn Ration.new() -> Ration { Ration {} }
 
 // What she has already eaten today counts against the new allowance.
 pub fn Ration.set_allowance(edit self, allowance: Allowance) { @allowance = allowance }
+
+pub fn Ration.set_min_portion(edit self, grams: Portion) { @min_portion = grams }
 
 pub fn Ration.eaten_today(self, now: Time) -> Grams {
   claim if now / 86_400 >= @date { result == total_on(@meals, now / 86_400) }
@@ -54,7 +59,10 @@ pub fn Ration.serve(edit self, now: Time) -> Grams {
 
   eaten = @eaten_today(now)
   released = @allowance * min(now % day + head_start, day) / day
-  portion = (released - eaten).clamp(0, max_portion)  // A lowered allowance may be overspent.
+  usual = (released - eaten).clamp(0, max_portion)  // A lowered allowance may be overspent.
+
+  // Her minimum may run ahead of what has been released, but not past the day's allowance.
+  portion = max(usual, min(@min_portion, @allowance - eaten))
   @date = now / day
   @eaten = eaten + portion
   @meals = proof_only(@meals + [Meal { date: @date, grams: portion }])
