@@ -45,7 +45,7 @@ weights are in grams. Cows are numbered from 1, and the teats are `lf`, `rf`, `l
 | To poll | Reply |
 |-|-|
 | `STATUS` | The time, the queue's length, the milk sent to each place, and a `state`: `idle`, `releasing`, `rinsing`, `stopped` with the `cow` and the grams in the `jar`, or `milking` with each cup's state and yield. A cup is `waiting`, `attaching`, `on`, or one of the results below. |
-| `COW cow` | Her `verdict` if she came now, the time `elapsed` since her last complete milking began, her `expected` yield, `incomplete`, `hold`, `allowance`, `fed_today`, and her permission. |
+| `COW cow` | Her `verdict` if she came now, the time `elapsed` since her last complete milking began, her `expected` yield, `incomplete`, `hold`, `allowance`, `fed_today`, her permission, and her `min_portion`. |
 | `HERD` | A listing of the same for every cow. |
 | `OVERDUE` | A listing of the overdue cows, with the longest wait first. |
 | `EVENTS id` | A listing of up to 1,000 events after that id. Start with 0. The latest 100,000 are kept, so a gap in the ids means that you've missed some. |
@@ -58,6 +58,7 @@ weights are in grams. Cows are numbered from 1, and the teats are `lf`, `rf`, `l
 | `BLOCK cow`, `UNBLOCK cow` | A blocked cow is always released, and is never overdue. |
 | `HOLD cow`, `UNHOLD cow` | A held cow is milked as usual, but her milk goes down the drain. |
 | `FEED cow grams` | Her daily allowance, up to 100,000. It starts as 6,000. |
+| `PORTION cow grams` | Her minimum portion from her next admission on, up to 4,000. It starts as 0, for none. It never takes her past her allowance: if less than her minimum is left of that, she gets what's left. |
 | `CAPACITY grams` | The most that the tank holds: 50,000 to 100,000,000, or 0 for no limit, as it starts. A limit below its level is `bad`. |
 
 | To steer the simulation | Effect |

@@ -2,7 +2,7 @@
 import ./admission { Permission, Standing }
 import ./cluster { Cluster }
 import ./cup { Conductivity }
-import ./feed { Allowance, Ration }
+import ./feed { Allowance, Portion, Ration }
 import ./forecast { Forecast }
 import ./quality { Baseline, Finding }
 import ./units { Grams, map_quarters, Time }
@@ -11,7 +11,12 @@ import ./units { Grams, map_quarters, Time }
 pub data QuarterHistory { daily_yield: Grams, conductivity: Conductivity }
 
 // Something that a caller decides about a cow.
-pub type Setting = permission(Permission) | blocked(Bool) | hold(Bool) | allowance(Allowance)
+pub type Setting =
+  | permission(Permission)
+  | blocked(Bool)
+  | hold(Bool)
+  | allowance(Allowance)
+  | min_portion(Portion)
 
 pub type Cow {
   permission: Permission = Permission {},
@@ -53,6 +58,7 @@ pub fn Cow.apply(edit self, setting: Setting) {
     :blocked(is_blocked) => @is_blocked = is_blocked
     :hold(is_on_hold) => @is_on_hold = is_on_hold
     :allowance(allowance) => @ration.set_allowance(allowance)
+    :min_portion(grams) => @ration.set_min_portion(grams)
   }
 }
 

@@ -37,6 +37,7 @@ type Record {
   min_yield: Int = 8_000,
   overdue_after: Int = 43_200,
   allowance: Int = 6_000,
+  min_portion: Int = 0,
   fed_by_date: Map<Int, Int> = Map(),
   is_blocked: Bool = false,
   is_held: Bool = false,
@@ -246,6 +247,7 @@ fn Auditor.check_cow(self, edit farm: Farm, cow: Int) {
       + " hold={if record.is_held { "yes" } else { "no" }} allowance={record.allowance}"
       + " fed_today={record.fed_on_day_of(time)} min_interval={record.min_interval}"
       + " min_yield={record.min_yield} overdue_after={record.overdue_after}"
+      + " min_portion={record.min_portion}"
 }
 
 fn Auditor.check_admission(edit self, line: Str) {

@@ -2,7 +2,7 @@
 import ./admission { Permission }
 import ./animal { Health }
 import ./cow { Setting }
-import ./feed { Allowance }
+import ./feed { Allowance, Portion }
 import ./tank { Capacity }
 import ./units { CowId, day, Grams, Quarter }
 
@@ -70,6 +70,7 @@ pub fn parse(line: [u8]) -> Request {
     ["HOLD", cow] => set(cow, :hold(true))
     ["UNHOLD", cow] => set(cow, :hold(false))
     ["FEED", cow, grams] => set(cow, :allowance(parse_allowance(grams)))
+    ["PORTION", cow, grams] => set(cow, :min_portion(parse_portion(grams)))
     ["CAPACITY", grams] => :command(:set_capacity(parse_capacity(grams)))
     ["COLLECT"] => :command(:collect)
     ["ADVANCE", seconds] => :command(:advance(parse_step(seconds)))
@@ -84,6 +85,7 @@ pub fn parse(line: [u8]) -> Request {
 fn is_command(word: Str) -> Bool {
   word is "COW" | "HERD" | "OVERDUE" | "STATUS" | "EVENTS" | "PERMIT" | "BLOCK" | "UNBLOCK" | "HOLD"
     | "UNHOLD" | "FEED" | "ADVANCE" | "FETCH" | "HEALTH" | "TANK" | "LOAD" | "CAPACITY" | "COLLECT"
+    | "PORTION"
 }
 
 fn set(cow: Str, setting: Setting) -> Request { :command(:set(parse_cow(cow), setting)) }
@@ -97,6 +99,8 @@ fn parse_grams(word: Str) -> Grams { Grams.of(parse_number(word)) else fail Reje
 fn parse_allowance(word: Str) -> Allowance {
   Allowance.of(parse_number(word)) else fail Rejection.bad
 }
+
+fn parse_portion(word: Str) -> Portion { Portion.of(parse_number(word)) else fail Rejection.bad }
 
 fn parse_capacity(word: Str) -> Capacity { Capacity.of(parse_number(word)) else fail Rejection.bad }
 

@@ -37,7 +37,7 @@ fn cow_line(id: CowId, cow: Cow, now: Time) -> Text {
     + " hold={yes_or_no(cow.is_on_hold)} allowance={cow.ration.allowance}"
     + " fed_today={cow.ration.eaten_today(now)}"
     + " min_interval={permission.min_interval} min_yield={permission.min_yield}"
-    + " overdue_after={permission.overdue_after}"
+    + " overdue_after={permission.overdue_after} min_portion={cow.ration.min_portion}"
 }
 
 // The cow who has waited longest comes first.
