@@ -486,3 +486,17 @@ test "a minimum never takes a cow past her allowance, which FEED can raise" {
   expect meals_after(edit farm, 0) == [(14_701, 4_000), (39_070, second), (63_673, third)]
   expect fed_today(edit farm) == allowance
 }
+
+test "one cow's minimum changes nothing in a run but her own feed" {
+  var farm = Farm(50, 1), plain = Farm(50, 1)
+  send_all(edit farm, ["PORTION 7 4000"])
+  pass_days(edit farm, 3)
+  pass_days(edit plain, 3)
+  (events, plain_events) = (events_after(edit farm, 0), events_after(edit plain, 0))
+  expect events.size == plain_events.size and events != plain_events
+  for i, line in events {
+    if line == plain_events[i] { continue }
+    expect line.contains(" event=admitted cow=7 ")
+    expect line.cut_text(" feed=").0 == plain_events[i].cut_text(" feed=").0
+  }
+}

@@ -62,10 +62,21 @@ fn Record.verdict(self, time: Int) -> Str {
 
 fn Record.fed_on_day_of(self, time: Int) -> Int { @fed_by_date.get(time / 86_400) else 0 }
 
-fn Record.portion(self, time: Int) -> Int {
+fn Record.usual_portion(self, time: Int) -> Int {
   second = min(time % 86_400, 57_600)
   available = @allowance * (57_600 + 2 * second) / (3 * 57_600)
   (available - @fed_on_day_of(time)).clamp(0, 4_000)
+}
+
+// Returns her portion, and the name of the rule that decides it.
+fn Record.portion(self, time: Int) -> (Int, Text) {
+  (usual, left) = (@usual_portion(time), @allowance - @fed_on_day_of(time))
+  if usual >= @min_portion {
+    return (usual, if @min_portion == 0 { "no minimum" } else { "usual" })
+  }
+
+  if left >= @min_portion { return (@min_portion, "minimum") }
+  if left >= 0 { (left, "rest of allowance") } else { (0, "overspent") }
 }
 
 type OpenVisit {
@@ -262,7 +273,9 @@ fn Auditor.check_admission(edit self, line: Str) {
   expect field(line, "verdict") == record.verdict(time)
   @met.add(field(line, "verdict"))
 
-  expect feed == record.portion(time)
+  (portion, rule) = record.portion(time)
+  expect feed == portion and feed >= record.usual_portion(time)
+  @met.add(rule)
   edit fed = record.fed_by_date.get_or_insert(time / 86_400, 0)
   fed += feed
   expect feed == 0 or fed <= record.allowance
@@ -419,6 +432,14 @@ fn Auditor.meddle(edit self, edit farm: Farm, edit rng: Rng, permit_step: Int = 
   }
 }
 
+// Gives a random cow a new minimum portion.
+fn Auditor.meddle_with_portion(edit self, edit farm: Farm, edit rng: Rng) {
+  cow = rng.between(1, @records.size)
+  grams = [0, 4_000, rng.below(300), rng.below(4_000)][rng.below(4)]
+  send_all(edit farm, ["PORTION {cow} {grams}"])
+  @records[cow].min_portion = grams
+}
+
 // Sends a random request about the tank or its loads, and checks the reply.
 fn Auditor.meddle_with_tank(edit self, edit farm: Farm, edit rng: Rng) {
   (now, level) = (number(send(edit farm, "STATUS"), "time"), @dairy.level())
@@ -451,12 +472,19 @@ fn Auditor.meddle_with_tank(edit self, edit farm: Farm, edit rng: Rng) {
   }
 }
 
-fn audit(size: HerdSize, seed: Int, requests: Int, has_tanker: Bool = false) -> Auditor {
+fn audit(
+  size: HerdSize,
+  seed: Int,
+  requests: Int,
+  has_tanker: Bool = false,
+  has_minimums: Bool = false,
+) -> Auditor {
   var farm = Farm(size, seed), rng = random.stream(seed, 1)
   var auditor = Auditor(edit farm)
   for _ in 0..requests {
     auditor.meddle(edit farm, edit rng)
     if has_tanker { auditor.meddle_with_tank(edit farm, edit rng) }
+    if has_minimums and rng.chance(0.2) { auditor.meddle_with_portion(edit farm, edit rng) }
     send_all(edit farm, ["ADVANCE {rng.below([2, 200, 2_000][rng.below(3)])}"])
     auditor.catch_up(edit farm)
     auditor.check_cow(edit farm, rng.between(1, size))
@@ -524,6 +552,13 @@ test "the rules hold while the tank fills up, is collected and is washed" {
   expect auditor.met.has("drain while washing") and auditor.met.has("bucket while washing")
 }
 
+test "the rules hold while minimum portions and allowances change" {
+  auditor = audit(each(1, 3, 20), each(0..3), 2_000, has_minimums: true)
+  for rule in ["no minimum", "usual", "minimum", "rest of allowance", "overspent"] {
+    expect auditor.met.has(rule)
+  }
+}
+
 test "the rules hold for a herd that keeps the stall busy" {
   auditor = audit(120, 1, 1_500)
   for teat in teats {
@@ -538,6 +573,7 @@ test "the extremes of every number are either refused or safe to run with" {
     "COW {n}",
     "EVENTS {n}",
     "FEED 1 {n}",
+    "PORTION 1 {n}",
     "PERMIT 1 {n} {n} {n}",
     "PERMIT 1 0 0 {n}",
     "ADVANCE {n}",

@@ -130,6 +130,31 @@ test "once a hold is confirmed, the tank gets none of her milk, whatever other c
   })
 }
 
+test "a cow keeps within her allowance when clients set her minimum and fetch her at once" {
+  with_server(() => {
+    for request in ["BLOCK 2", "BLOCK 3", "PERMIT 1 0 0 0"] {
+      expect send("setup", request) == "OK"
+    }
+
+    _ = simulate(
+      only: [],
+      () => tasks.map_index(
+        3,
+        i => send("client-{i}", "PORTION 1 {3_500 + i}\nFETCH 1\nADVANCE 1800"),
+      ),
+    )
+
+    // Fetches that come together queue her just once, so make sure of a second visit.
+    for request in ["FETCH 1", "ADVANCE 1800"] { expect send("setup", request).starts_with("OK") }
+    meals = send("setup", "EVENTS 0")
+      .lines()[1..]
+      .filter(line => field(line, "event") == "admitted")
+      .map(line => number(line, "feed"))
+    expect 3_500 <= meals[0] <= 3_502 and meals.sum() == 6_000
+    expect number(send("setup", "COW 1"), "fed_today") == 6_000
+  })
+}
+
 test "of tankers that come at once, one gets the whole load and the others get nothing" {
   with_server(() => {
     expect send("setup", "ADVANCE 40000") == "OK time=40000"

@@ -99,6 +99,27 @@ fn collect_largest_loads(port: net.Port) {
   _ = ask(edit client, "LOAD 1", "ERR missing")
 }
 
+// Gives the whole herd the largest minimum, and runs it for a day. Until 08:00, that's more than
+// has been released of the allowance, and a second such portion would be more than all of it.
+fn feed_largest_portions(port: net.Port) {
+  socket = net.connect("127.0.0.1", port)
+  var client = listener.wrap_outgoing(socket.id(), 60s)
+  _ = ask(edit client, "CAPACITY 0", "OK")
+  now = number(ask(edit client, "STATUS", "OK "), "time")
+  _ = ask(edit client, "ADVANCE {86_399 - now % 86_400}", "OK")
+  for cow in 1..=1_000 { _ = ask(edit client, "PORTION {cow} 4000", "OK") }
+  _ = ask(edit client, "ADVANCE 86400", "OK")
+
+  herd = ask_for_listing(edit client, "HERD")
+  if herd.count(line => line.ends_with(" min_portion=4000")) != 1_000 {
+    panic("a minimum was lost")
+  }
+
+  totals = herd.map(line => number(line, "fed_today"))
+  if not totals.has(4_000) { panic("no cow got her minimum") }
+  if totals.any(grams => grams is not 0 | 4_000 | 6_000) { panic("a cow got the wrong portion") }
+}
+
 fn poll_with_many_clients(port: net.Port) {
   _ = tasks.map_index(100, i => {
     socket = net.connect("127.0.0.1", port)
@@ -121,6 +142,7 @@ fn main() {
 
   run_largest_farm(port)
   collect_largest_loads(port)
+  feed_largest_portions(port)
   poll_with_many_clients(port)
   if exec.stop(server, :term, 10s) is not :exited(0) { panic("the server didn't stop cleanly") }
 }
