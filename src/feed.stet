@@ -29,6 +29,26 @@ pub spec fn total_on(meals: [Meal], date: Int) -> Int {
   meals.sum(meal => if meal.date == date { meal.grams } else { 0 })
 }
 
+// What's left of the day's allowance, which is negative if a lowered one is overspent.
+spec fn Ration.left_at(self, now: Time) -> Int { @allowance - total_on(@meals, now / 86_400) }
+
+// Her portion if she had no minimum. A third of the allowance is there at midnight, and all of it
+// by 16:00.
+spec fn Ration.usual_portion(self, now: Time) -> Int {
+  released = @allowance * min(now % 86_400 + 28_800, 86_400) / 86_400
+  max(0, min(released - total_on(@meals, now / 86_400), 4_000))
+}
+
+pub spec fn Ration.portion_at(self, now: Time) -> Int {
+  if @usual_portion(now) >= @min_portion {
+    @usual_portion(now)
+  } else if @left_at(now) >= @min_portion {
+    @min_portion
+  } else {
+    max(@left_at(now), 0)
+  }
+}
+
 pub fn Ration.new() -> Ration { Ration {} }
 
 // What she has already eaten today counts against the new allowance.
@@ -56,6 +76,12 @@ pub fn Ration.serve(edit self, now: Time) -> Grams {
   claim if now % 86_400 >= 16 * 3_600 {
     result == 4_000 or total_on(@meals, now / 86_400) >= @allowance
   }
+
+  // She gets her usual portion, or else as much of her minimum as her allowance has left.
+  claim result == (old self).portion_at(now)
+
+  // A minimum never costs her any feed at this visit.
+  claim result >= (old self).usual_portion(now)
 
   eaten = @eaten_today(now)
   released = @allowance * min(now % day + head_start, day) / day

@@ -107,12 +107,16 @@ pub type Stall {
     }
   }
 
-  // **Feed.** A cow is only fed as she's greeted, and only `apply` changes her allowance.
+  // **Feed.** A cow is only fed as she's greeted, and only `apply` changes her allowance or her
+  // minimum portion.
   claim every pub method except [greet] {
     every id: CowId, date: Int { eaten_on(@cows, id, date) == eaten_on(old @cows, id, date) }
   }
   claim every pub method except [apply] {
     every id: CowId { allowance_of(@cows, id) == allowance_of(old @cows, id) }
+  }
+  claim every pub method except [apply] {
+    every id: CowId { min_portion_of(@cows, id) == min_portion_of(old @cows, id) }
   }
 
 // The cow whose milk is in the stall.
@@ -145,6 +149,10 @@ spec fn allowance_of(cows: Map<CowId, Cow>, id: CowId) -> Int {
   if cows.get(id) is some(cow) { cow.ration.allowance } else { 0 }
 }
 
+spec fn min_portion_of(cows: Map<CowId, Cow>, id: CowId) -> Int {
+  if cows.get(id) is some(cow) { cow.ration.min_portion } else { 0 }
+}
+
 pub spec fn is_held(cows: Map<CowId, Cow>, id: CowId) -> Bool {
   cows.get(id) is some(cow) and cow.is_on_hold
 }
@@ -155,6 +163,26 @@ pub fn Stall.apply(edit self, id: CowId, setting: Setting) {
   claim every other: CowId {
     is_held(@cows, other)
       == if other == id and setting is :hold(is_on) { is_on } else { is_held(old @cows, other) }
+  }
+
+  // A minimum portion is set for just that cow, and no other setting changes one.
+  claim every other: CowId {
+    min_portion_of(@cows, other)
+      == if other == id and setting is :min_portion(grams) {
+        grams
+      } else {
+        min_portion_of(old @cows, other)
+      }
+  }
+
+  // Nor does a minimum make room for itself in anybody's allowance.
+  claim every other: CowId {
+    allowance_of(@cows, other)
+      == if other == id and setting is :allowance(grams) {
+        grams
+      } else {
+        allowance_of(old @cows, other)
+      }
   }
 
   edit cow = @cows.get(id) else panic("the cow isn't in the herd")
@@ -198,6 +226,11 @@ pub fn Stall.greet(edit self, id: CowId, now: Time, edit events: List<Event>) {
       verdict == cow.standing(now).verdict() and expected == cow.standing(now).expected_yield
     some(:released(_, verdict)) => verdict == cow.standing(now).verdict()
     else => false
+  }
+
+  // Her portion comes from her own allowance, meals and minimum, whatever her verdict.
+  claim if events.last() is some(:admitted(_, _, _, feed)) {
+    (old @cows).get(id) is some(cow) and feed == cow.ration.portion_at(now)
   }
 
   // The feed that's reported is all that anybody gets.
