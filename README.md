@@ -124,6 +124,11 @@ These hold for every input on which the program doesn't panic.
   the farm's clock.
 - **Feed.** No portion takes a cow's total for the calendar day past her allowance at that moment.
   Only an admission feeds a cow, and the feed that it reports is exactly what she gets.
+- **Minimum portions.** Her usual portion is what has been released of her allowance and she hasn't
+  eaten, up to 4,000 grams, and she never gets less. If it's under her minimum she gets the minimum,
+  or all that's left of her allowance if that's less. It's worked out from her own record alone.
+  Setting a minimum feeds nobody, and changes no allowance and no other cow's minimum. Nothing else
+  changes one. That a `PORTION` line makes that setting is only tested.
 - **Admission.** A cow is admitted exactly when she isn't blocked, and she's incompletely milked,
   overdue, or at both her minimum interval and her minimum yield. A release gives the true reason.
   Only a request changes her permission or her block.
@@ -147,9 +152,9 @@ These hold for every input on which the program doesn't panic.
 
 The proofs about milk start from the cups' sensors and the cows' starting records, and those about
 events end as an event is handed to the journal. The rest is only tested: the animals and what they
-give the sensors, the starting records, the clock's speed, the arm, how much feed is released before
-16:00, the choice of drain or bucket, storing and paging events, the wording of every reply, that a
-seed repeats its run, and that requests other than `HOLD` and `UNHOLD` reach the right rule.
+give the sensors, the starting records, the clock's speed, the arm, the choice of drain or bucket,
+storing and paging events, the wording of every reply, that a seed repeats its run, and that
+requests other than `HOLD` and `UNHOLD` reach the right rule.
 
 src/farm.tests audits long random runs, with troubles in any quarter. From the replies and the
 starting yields, it works out every verdict, expected yield, portion, overdue alert, wait in the jar,
