@@ -96,16 +96,17 @@ milkings that both emptied it and began 4 hours or more apart. So a quarter that
 twice running keeps its old rate, and so does one that's always milked again within 4 hours.
 
 ## What's proved
-These hold for every input on which the program doesn't panic.
-- **Holds.** The tank gets milk only as a milking ends or from the jar, and never if the cow was on
-  hold at any moment from her admission until then. A `HOLD` line for a cow of the herd is always
-  run, and puts her on hold in the stall. Nothing lifts a hold but her own `UNHOLD`. That the change
-  is then kept for the next request, and that the reply is `OK`, are only tested.
-- **Destinations.** Each destination gains exactly the yield that's reported for it. Milk is bound
-  for the tank exactly when there was no hold and nothing unusual was found.
+These hold for every input on which the program doesn't panic. They're about the robot's own
+decisions and records, and the gaps that they share are listed after them.
+- **Holds.** A cow's milk never enters the tank if she was on hold at any moment from her admission
+  until it left the jar. A `HOLD` line for a cow of the herd is always run, and puts her on hold.
+  Nothing lifts a hold but her own `UNHOLD`. That the server then keeps the change for the next
+  request, and replies `OK`, is only tested.
+- **Destinations.** The tank, the drain and the bucket each gain exactly the yield that's reported
+  for them. Milk is bound for the tank exactly when there was no hold and nothing unusual was found.
+  Whether other milk goes to the drain or the bucket is only tested.
 - **The tank.** It never holds more than its capacity. A collection takes all that's in it, and it
-  then takes no milk until its wash ends, exactly 1,800 seconds later. The `washed` event is only
-  tested.
+  takes no milk for the next 1,800 seconds. That the wash ends then is only tested.
 - **The jar.** Milk waits exactly when it's bound for the tank, is more than 0 grams, and the tank
   is being washed or hasn't room for all of it. It's sent in the first second in which the tank can
   take it, or to the drain in the second after its cow is put on hold. Until then nobody passes the
@@ -114,47 +115,55 @@ These hold for every input on which the program doesn't panic.
   being filled. A load's cows add up to its yield, and all the loads to what the tank has been sent.
   A collected load never changes, and the latest 1,000 are found by their numbers. Listing a load's
   cows in order is only tested.
-- **The reports add up.** Over a whole run, the milk in the events is what each destination has been
-  sent, and what each cow has in the jar and in all the loads. Their feed is what each cow ate on
-  each day.
-- **Unusual milk.** A quarter is reported exactly when, in some second of that visit in which its
-  milk flowed, its own cup's sensors saw blood or a conductivity 15% or more over its normal. That
-  normal is never moved by unusual milk.
+- **The reports add up.** Over a whole run, the yields in the `milked` and `sent` events add up to
+  what each destination has been sent, and to what each cow has in the jar and in all the loads. The
+  feed in the `admitted` events adds up to what each cow ate on each day.
+- **Unusual milk.** A quarter is reported as unusual exactly when, in some second in which its milk
+  flowed, its own cup saw blood or a conductivity 15% or more over that quarter's normal. Unusual
+  milk never changes what counts as normal.
 - **Rinsing.** Diverted milk starts a rinse, and no cow passes the gate in the next 180 seconds of
   the farm's clock.
 - **Feed.** No portion takes a cow's total for the calendar day past her allowance at that moment.
-  Only an admission feeds a cow, and the feed that it reports is exactly what she gets.
-- **Minimum portions.** Her usual portion is what has been released of her allowance and she hasn't
-  eaten, up to 4,000 grams, and she never gets less. If it's under her minimum she gets the minimum,
-  or all that's left of her allowance if that's less. It's worked out from her own record alone.
-  Setting a minimum feeds nobody, and changes no allowance and no other cow's minimum. Nothing else
-  changes one. That a `PORTION` line makes that setting is only tested.
-- **Admission.** A cow is admitted exactly when she isn't blocked, and she's incompletely milked,
-  overdue, or at both her minimum interval and her minimum yield. A release gives the true reason.
-  Only a request changes her permission or her block.
+  Only an admission feeds a cow, and the feed that it reports is exactly what she gets. A third of
+  her allowance is available at midnight, rising evenly to all of it at 16:00. Her usual portion is
+  what's available and not yet eaten, up to 4,000 grams.
+- **Minimum portions.** She gets her usual portion, unless that's under her minimum. Then she gets
+  the minimum, or all that's left of her allowance if that's less. The extra counts as eaten, so her
+  later portions that day may be smaller. Setting a minimum feeds nobody, and changes no allowance
+  and no other cow's minimum or portion. Nothing else changes a minimum.
+- **Admission.** A cow at the gate is admitted exactly when she isn't blocked, and she's
+  incompletely milked, overdue, or at both her minimum interval and her minimum yield. A release
+  gives the true reason. Only a request changes her permission or her block.
 - **Elapsed time and expected yield.** Her time counts from the start of her last complete milking.
-  Her expected yield is the sum of her quarters', each of which fills steadily up to a day's milk,
-  keeps what a cup left behind, and learns its rate as NOTES.md says. Only the end of one of her own
-  milkings changes what these are worked out from, and it takes in the yields that are reported.
-  When a quarter is emptied twice running, 4 hours or any longer time apart, what it's expected to
-  give after that same wait moves a quarter of the way to what it gave, to within two grams. A
-  cup that failed or timed out never changes its quarter's daily rate.
+  Her expected yield is the sum of her quarters'. Each is taken to fill steadily up to a day's milk,
+  on top of what a cup left behind. Only her own milkings change these records, by the yields that
+  are reported.
+- **Learning her yield.** Each quarter's daily rate is learned as NOTES.md says. When a quarter is
+  emptied twice running, 4 hours or more apart, what it's expected to give after that same wait
+  moves 25% of the way to what it gave, to within two grams. A cup that failed or timed out never
+  changes the rate.
 - **Cups.** What happens to a cup that's milking depends on its own sensors alone. It's `done`
-  exactly when its flow has stayed low for ten seconds. Otherwise it's only taken off after 15
-  minutes on the teat, and it never milks for longer, even after a kick. A milking goes on until its
-  last cup is off, and is complete exactly when all four are `done`.
-- **Overdue alerts.** A check raises one alert for each cow who is overdue and wasn't at the check
-  before, and none for the others. That it's run every minute, and `OVERDUE`, are only tested.
+  exactly when its flow has stayed low for ten seconds. Otherwise the robot only takes it off after
+  15 minutes on the teat, and it never milks for longer, even after a kick. A milking goes on until
+  its last cup is off, and is complete exactly when all four are `done`. Attaching the cups, and
+  trying again after a miss or a kick, are only tested.
+- **Overdue alerts.** Each time the robot checks the herd, it raises one alert for each cow who is
+  overdue and wasn't at the check before, and none for the others.
 - **The queue.** A fetched cow joins behind every cow who is waiting, and ahead of any who wanders
   up in a later second. Fetching a waiting cow changes nothing. A waiting cow keeps her place until
   she passes the gate, and nobody is ahead of her when she does. The order of cows who wander up in
   the same second is only tested.
 
-The proofs about milk start from the cups' sensors and the cows' starting records, and those about
-events end as an event is handed to the journal. The rest is only tested: the animals and what they
-give the sensors, the starting records, the clock's speed, the arm, the choice of drain or bucket,
-storing and paging events, the wording of every reply, that a seed repeats its run, and that
-requests other than `HOLD` and `UNHOLD` reach the right rule.
+The rest is only tested:
+- **Requests.** That a request other than `HOLD` or `UNHOLD` makes the change that it asks for.
+- **Replies.** Their wording, and that they show the right records. That includes the `OVERDUE`
+  listing, and storing and paging events.
+- **Some events.** All of `cup`, `missed`, `kicked`, `rinsed` and `washed`, the `hold` and
+  `duration` of a `milked` event, and which of the three verdicts an `admitted` event gives.
+- **Timing.** That a free stall opens its gate to a waiting cow, that overdue cows are checked for
+  every minute, and the clock's speed.
+- **The simulation.** The animals, what they give the cups' sensors, the cows' starting records, and
+  that a seed repeats its run.
 
 src/farm.tests audits long random runs, with troubles in any quarter. From the replies and the
 starting yields, it works out every verdict, expected yield, portion, overdue alert, wait in the jar,
