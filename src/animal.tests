@@ -1,4 +1,7 @@
 import ./cluster { Cluster }
+import ./farm { Farm }
+import ./helpers { send, send_all }
+import ./units { CowId }
 
 fn calm_animal(edit rng: Rng) -> Animal {
   Animal { ..Animal.new(edit rng), filled_at: 0, miss_chance: 0.0, kick_chance: 0.0 }
@@ -63,4 +66,78 @@ test "troubles come and go by themselves" {
 
   expect Health.all.all(health => seen.has(health))
   expect seen.count(health => health is :healthy) > 8_700
+}
+
+// Follows a medicine through a farm's only cow. It goes by the milk that's really in her udder, and
+// not by how the robot says that its cups ended.
+type Tracer {
+  is_in_quarter: [Bool; 4] = [false; 4],
+  is_in_jar: Bool = false,  // This milking has drawn on such a quarter.
+  was_held: Bool = false,   // She has been on hold during this milking.
+  traced: Size = 0,         // How many milkings had the medicine in them after a hold was over.
+}
+
+fn stored_in(farm: Farm) -> [Grams; 4] {
+  map_quarters(farm.herd.animals[CowId(1)].glands, gland => gland.milk)
+}
+
+fn is_handling_milk(farm: Farm) -> Bool { farm.stall.phase is :milking(_) | :stopped(_) }
+
+fn Tracer.note_hold(edit self, farm: Farm) {
+  if is_handling_milk(farm) and farm.stall.cows[CowId(1)].is_on_hold { @was_held = true }
+}
+
+fn Tracer.advance(edit self, edit farm: Farm, seconds: Seconds) {
+  for _ in 0..seconds {
+    (before, in_tank, had_milk) = (stored_in(farm), farm.stall.totals.tank, is_handling_milk(farm))
+    farm.advance(1)
+    @note_hold(farm)
+    after = stored_in(farm)
+    for i in 0..4 {
+      if @is_in_quarter[i] and after[i] < before[i] { @is_in_jar = true }
+    }
+
+    if @is_in_jar { expect farm.stall.totals.tank == in_tank }
+    if is_handling_milk(farm) or not had_milk { continue }
+
+    // Even a quarter that has been milked out keeps a few grams.
+    for i in 0..4 {
+      @is_in_quarter[i] = (@is_in_quarter[i] or @was_held) and after[i] > 15
+    }
+
+    if @is_in_jar and not @was_held { @traced += 1 }
+    @is_in_jar = false
+    @was_held = false
+  }
+}
+
+test "milk that a milking under a hold left in her udder never reaches the tank" {
+  seed = each(0..12)
+  var farm = Farm(1, seed), rng = random.stream(seed, 1), tracer = Tracer {}
+  for _ in 0..2_000 {
+    teat = Quarter.all[rng.below(4)].name
+    request: Text = match rng.below(20) {
+      0 | 1 => "HOLD 1"
+      2..=6 => "UNHOLD 1"
+      7 => "HEALTH 1 {teat} awkward"
+      8..=12 => "HEALTH 1 {teat} healthy"
+      13 => "COLLECT"  // The wash makes milk wait in the jar.
+      else => "FETCH 1"
+    }
+
+    reply = send(edit farm, request)
+    expect reply.starts_with("OK") or (request == "COLLECT" and reply == "ERR empty")
+    tracer.note_hold(farm)
+
+    // A full udder can make cups time out.
+    if rng.chance(0.01) {
+      send_all(edit farm, ["BLOCK 1"])
+      tracer.advance(edit farm, day)
+      send_all(edit farm, ["UNBLOCK 1"])
+    }
+
+    tracer.advance(edit farm, rng.below(600))
+  }
+
+  expect tracer.traced >= 5
 }

@@ -42,6 +42,7 @@ type Record {
   is_blocked: Bool = false,
   is_held: Bool = false,
   is_incomplete: Bool = false,
+  held_teats: Set<Text> = Set(),                    // Those that have held milk in them.
   was_overdue: Bool = false,                        // At the last whole minute.
   healths: List<Text> = List.filled(4, "healthy"),  // A healthy one may get a trouble by chance.
 }
@@ -88,7 +89,7 @@ type OpenVisit {
 }
 
 // Milk that's in the jar, and that was still there at the end of the second `seen_at`.
-type WaitingMilk { cow: Int, grams: Int, seen_at: Int, was_held: Bool = false }
+type WaitingMilk { cow: Int, grams: Int, seen_at: Int, cups: List<Text>, was_held: Bool = false }
 
 // What the requests and the events imply about the tank.
 type Dairy {
@@ -315,20 +316,29 @@ fn Auditor.check_milking(edit self, line: Str) {
   expect visit.cups.all(cup => number(line, field(cup, "teat")) == number(cup, "yield"))
   expect grams == visit.cups.sum(cup => number(cup, "yield"))
   expect number(line, "duration") == number(line, "time") - visit.began_at
-  expect (field(line, "hold") == "yes") == visit.was_held
+  held_teats = @records[visit.cow].held_teats.keys()
+  is_held = visit.was_held or held_teats.any(teat => number(line, teat) > 0)
+  expect (field(line, "hold") == "yes") == is_held
 
   is_unusual = field(line, "unusual") != "no"
   for i, teat in teats { @check_finding(line, teat, visit.healths[i]) }
   is_washing = @dairy.washed_at is not none
   must_wait = grams > 0 and (is_washing or not @dairy.has_room(grams))
   undiverted: Str = if must_wait { "jar" } else { "tank" }
-  expect to == if visit.was_held { "drain" } else if is_unusual { "bucket" } else { undiverted }
+  expect to == if is_held { "drain" } else if is_unusual { "bucket" } else { undiverted }
   if must_wait {
     @met.add("{to} while {if is_washing { "washing" } else { "full" }}")
   }
 
+  if not visit.was_held and not held_teats.is_empty() {
+    @met.add("held milk and {to}")
+    if is_held and is_unusual { @met.add("unusual held milk") }
+    if is_held and must_wait { @met.add("held milk with no room") }
+  }
+
   @milked += grams
-  @deliver(line)
+  @deliver(line, visit.cups)
+  @note_held_milk(visit.cups, visit.was_held)
 
   edit record = @records.get(visit.cow) else panic("no such cow")
   record.is_incomplete = visit.cups.any(cup => field(cup, "result") != "done")
@@ -353,15 +363,28 @@ fn Auditor.check_sending(edit self, line: Str) {
   to: Str = if jar.was_held { "drain" } else { "tank" }
   expect line.ends_with(" event=sent cow={jar.cow} yield={jar.grams} to={to}")
   @met.add("sent to {to}")
-  @deliver(line)
+  @deliver(line, jar.cups)
+  @note_held_milk(jar.cups, jar.was_held)
+}
+
+// Takes in how a milking's cups ended, and whether it was under a hold.
+fn Auditor.note_held_milk(edit self, cups: [Text], was_held: Bool) {
+  for cup in cups {
+    edit record = @records.get(number(cup, "cow")) else panic("no such cow")
+    if field(cup, "result") == "done" {
+      record.held_teats.swap_remove(field(cup, "teat"))
+    } else if was_held {
+      record.held_teats.add(field(cup, "teat"))
+    }
+  }
 }
 
 // Puts the milk of a `milked` or `sent` event where it says.
-fn Auditor.deliver(edit self, line: Str) {
+fn Auditor.deliver(edit self, line: Str, cups: [Text]) {
   (cow, grams, time) = (number(line, "cow"), number(line, "yield"), number(line, "time"))
   to = field(line, "to")
   if to == "jar" {
-    @dairy.jar = WaitingMilk { cow, grams, seen_at: time }
+    @dairy.jar = WaitingMilk { cow, grams, seen_at: time, cups }
     return
   }
 
@@ -550,6 +573,14 @@ test "the rules hold while the tank fills up, is collected and is washed" {
   }
 
   expect auditor.met.has("drain while washing") and auditor.met.has("bucket while washing")
+}
+
+test "the rules hold while cows have held milk in their udders" {
+  size = each(3, 20)
+  var met = Set<Text>()
+  for seed in 0..3 { met.add_all(audit(size, seed, 6_000, has_tanker: true).met) }
+  for to in ["drain", "tank", "bucket", "jar"] { expect met.has("held milk and {to}") }
+  expect met.has("unusual held milk") and met.has("held milk with no room")
 }
 
 test "the rules hold while minimum portions and allowances change" {
