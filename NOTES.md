@@ -8,8 +8,9 @@
   `PORTION 1 4000`, her first day's portions are 4,000, 2,000 and 0. `FEED` can give her more.
 
 ## Rules that must always hold
-1. Milk never reaches the main tank if its cow was on hold at any moment from her admission until it
-   left the jar.
+1. A milking is under a hold if its cow was on hold at any moment from her admission until its milk
+   left the jar. Neither its milk, nor what its failed or timed-out cups left in her quarters, ever
+   reaches the main tank.
 2. Milk that looks unusual for its cow never reaches the main tank. All other milk that isn't held
    does, in the first second in which the tank can take it.
 3. After any diverted milk, the line is rinsed in full before the next cow comes in.
@@ -44,6 +45,8 @@
   a `BLOCK` and an `UNBLOCK`, isn't seen. `OVERDUE` is exact.
 - A milking that's under way isn't stopped by `BLOCK`, and a hold doesn't recall milk that has
   already been sent.
+- A cup that ends as `done` clears its quarter's held milk even if it gave nothing. The simulated
+  quarter then still has up to 15 grams, which count as milked out.
 - Only an admitted cow is fed, with one portion of at most 4,000 grams as she comes in.
 - A feed allowance is for a calendar day of the farm's clock, so the 24 hours around a midnight can
   hold more than one allowance.

@@ -56,7 +56,7 @@ weights are in grams. Cows are numbered from 1, and the teats are `lf`, `rf`, `l
 |-|-|
 | `PERMIT cow min_interval min_yield overdue_after` | When she may be milked. It starts as `21600 8000 43200`, and the first can't exceed the last. |
 | `BLOCK cow`, `UNBLOCK cow` | A blocked cow is always released, and is never overdue. |
-| `HOLD cow`, `UNHOLD cow` | A held cow is milked as usual, but her milk goes down the drain. |
+| `HOLD cow`, `UNHOLD cow` | A held cow is milked as usual, but her milk goes down the drain. So does what such a milking leaves in her udder, as described below. |
 | `FEED cow grams` | Her daily allowance, up to 100,000. It starts as 6,000. |
 | `PORTION cow grams` | Her minimum portion from her next admission on, up to 4,000. It starts as 0, for none. It never takes her past her allowance: if less than her minimum is left of that, she gets what's left. |
 | `CAPACITY grams` | The most that the tank holds: 50,000 to 100,000,000, or 0 for no limit, as it starts. A limit below its level is `bad`. |
@@ -90,6 +90,14 @@ Milk goes into the tank whole, and only if the tank is ready and it fits. Otherw
 jar, where it's in none of the three totals, and no cow passes the gate. It's `sent` in the first
 second in which the tank can take it, or down the drain in the second after its cow is put on hold,
 even if that hold is lifted. Diverted milk never waits, and nor does a milking of 0 grams.
+
+A milking is under a hold if the cow was on hold at any moment from her admission until its milk
+left the jar. Each quarter whose cup failed or timed out in it keeps held milk, even after `UNHOLD`,
+until a later cup on it is `done`. If that quarter gives even a gram, the whole milking is reported
+with `hold=yes` and goes down the drain, though that alone leaves no held milk in the other
+quarters. If it gives nothing, the milking is routed as usual. `hold` in `COW` and `HERD` shows only
+what you set. **A hold that's set and lifted between two milkings drains nothing,** so keep it on
+until she has been milked.
 
 A cow's `expected` yield is learned from what each of her quarters gives, between two successive
 milkings that both emptied it and began 4 hours or more apart. So a quarter that is never emptied

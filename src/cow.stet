@@ -27,6 +27,9 @@ pub type Cow {
   pub readonly ration: Ration = Ration(),
   pub readonly forecasts: [Forecast; 4],
   pub readonly baselines: [Baseline; 4],
+
+  // Whether each quarter still has milk that a milking under a hold left in it.
+  pub readonly has_held_milk: [Bool; 4] = [false; 4],
 }
   claim every method except [record_milking] { @has_same_past(old self) }
   claim every method except [apply] { @has_same_permission(old self) }
@@ -88,6 +91,15 @@ pub fn Cow.findings(self, cluster: Cluster) -> [Finding?; 4] {
   findings
 }
 
+// Whether a milking that hasn't been recorded yet took any milk from a quarter that has held milk.
+pub fn Cow.gave_held_milk(self, cluster: Cluster) -> Bool {
+  for i, cup in cluster.cups {
+    if @has_held_milk[i] and cup.grams > 0 { return true }
+  }
+
+  false
+}
+
 // Takes in a milking that has just ended.
 pub fn Cow.record_milking(edit self, began_at: Time, cluster: Cluster) {
   // She counts as milked only if all four quarters were emptied.
@@ -107,8 +119,16 @@ pub fn Cow.record_milking(edit self, began_at: Time, cluster: Cluster) {
   for i, cup in cluster.cups {
     @forecasts[i].record(began_at, cup.grams, cup.state is :done)
     @baselines[i].learn(cup)
+    if cup.state is :done { @has_held_milk[i] = false }
   }
 
   @is_incomplete = not cluster.is_complete()
   if not @is_incomplete { @emptied_at = began_at }
+}
+
+// Her last milking was under a hold, so what its unfinished cups left in her udder is held too.
+pub fn Cow.hold_leftovers(edit self) {
+  for i, forecast in @forecasts {
+    if forecast.left_behind is not none { @has_held_milk[i] = true }
+  }
 }

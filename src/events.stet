@@ -22,7 +22,7 @@ pub data Milking {
   yields: [Grams; 4],
   duration: Seconds,
   is_complete: Bool,
-  was_held: Bool,
+  was_held: Bool,  // She was on hold, or gave milk that an earlier hold had left in her udder.
   findings: [Finding?; 4],
   destination: Destination?,  // None if the milk has to wait in the jar.
 }

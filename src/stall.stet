@@ -266,13 +266,13 @@ pub fn Stall.tick(
   edit events: List<Event>,
 ) {
   // Milk is only sent when a milking ends or from the jar, and then exactly as its report says.
-  // It's bound for the tank unless she was held or the report has a finding.
+  // It's bound for the tank unless it's reported as held or the report has a finding.
   claim if old @phase is :milking(visit) and @phase is not :milking(_) {
     events.last() is some(:milked(milking))
       and milking.cow == visit.cow
       and is_delivered(milking.destination, milking.yields.sum(), old @totals, @totals)
       and (milking.destination is some(:tank) | none)
-        == (not visit.was_held and milking.findings.all(finding => finding is none))
+        == (not milking.was_held and milking.findings.all(finding => finding is none))
       and match milking.destination {
         some(to) => @phase == if to is :tank { :idle } else { :rinsing(180) }
         none =>
@@ -284,6 +284,16 @@ pub fn Stall.tick(
       and @phase == if jar.was_held { :rinsing(180) } else { :idle }
   } else {
     @totals == old @totals
+  }
+
+  // A milking is held, and so drained, exactly when she was on hold during it or a quarter with
+  // held milk gave any.
+  claim if old @phase is :milking(visit) and @phase is not :milking(_) {
+    events.last() is some(:milked(milking))
+      and (old @cows).get(visit.cow) is some(cow)
+      and milking.was_held
+        == (visit.was_held or any i in 0..4 { cow.has_held_milk[i] and milking.yields[i] > 0 })
+      and milking.was_held == (milking.destination is some(:drain))
   }
 
   // Milk waits exactly when it's bound for the tank and the tank can't take it.
@@ -390,24 +400,37 @@ pub fn Stall.tick(
 
       edit cow = @cows.get(visit.cow) else panic("only a cow of the herd is admitted")
       findings = cow.findings(visit.cluster)
+      has_held_milk = cow.gave_held_milk(visit.cluster)
       cow.record_milking(visit.began_at, visit.cluster)
       jar = Jar { cow: visit.cow, grams: visit.cluster.grams(), was_held: visit.was_held }
-      to = @send(jar, findings.any(finding => finding is not none), edit tank)
-      events.push(:milked(report(visit, findings, to, now)))
+      to = @send(jar, has_held_milk, findings.any(finding => finding is not none), edit tank)
+      events.push(:milked(report(visit, has_held_milk, findings, to, now)))
     }
     :stopped(jar) => {
-      // Unusual milk never waits.
-      to = @send(jar, is_unusual: false, edit tank) else return
+      // Milk that was diverted as its milking ended never waits.
+      to = @send(jar, has_held_milk: false, is_unusual: false, edit tank) else return
       events.push(:sent(jar.cow, jar.grams, to))
     }
   }
 }
 
 // Empties the jar and returns where its milk went, or else stops the stall.
-fn Stall.send(edit self, jar: Jar, is_unusual: Bool, edit tank: Tank) -> Destination? {
+fn Stall.send(
+  edit self,
+  jar: Jar,
+  has_held_milk: Bool,  // Some of it was left in her udder by an earlier milking under a hold.
+  is_unusual: Bool,
+  edit tank: Tank,
+) -> Destination? {
   proved require jar.was_held or not is_held(@cows, jar.cow)
 
-  to = routing.destination(jar.was_held, is_unusual)
+  // This is done here because a hold can come at any moment until the jar is emptied.
+  if jar.was_held {
+    edit cow = @cows.get(jar.cow) else panic("only a cow of the herd is admitted")
+    cow.hold_leftovers()
+  }
+
+  to = routing.destination(jar.was_held or has_held_milk, is_unusual)
   if to is :tank and not tank.fill(jar.cow, jar.grams) {
     @phase = :stopped(jar)
     return none
@@ -459,13 +482,19 @@ fn sense(visit: Visit, signals: [Signal; 4], edit events: List<Event>) -> Cluste
   cluster
 }
 
-fn report(visit: Visit, findings: [Finding?; 4], destination: Destination?, now: Time) -> Milking {
+fn report(
+  visit: Visit,
+  has_held_milk: Bool,
+  findings: [Finding?; 4],
+  destination: Destination?,
+  now: Time,
+) -> Milking {
   Milking {
     cow: visit.cow,
     yields: map_quarters(visit.cluster.cups, cup => cup.grams),
     duration: now - visit.began_at,
     is_complete: visit.cluster.is_complete(),
-    was_held: visit.was_held,
+    was_held: visit.was_held or has_held_milk,
     findings,
     destination,
   }
