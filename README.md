@@ -110,9 +110,13 @@ decisions and records, and the gaps that they share are listed after them.
   until it left the jar. A `HOLD` line for a cow of the herd is always run, and puts her on hold.
   Nothing lifts a hold but her own `UNHOLD`. That the server then keeps the change for the next
   request, and replies `OK`, is only tested.
+- **Held milk in the udder.** A quarter gets held milk exactly when its cup failed or timed out in a
+  milking under a hold, and keeps it until a cup on it is `done`. A milking is reported as held, and
+  is drained at once, exactly when she was on hold during it or such a quarter gave any milk. That a
+  `done` cup has really emptied the simulated quarter is only tested.
 - **Destinations.** The tank, the drain and the bucket each gain exactly the yield that's reported
-  for them. Milk is bound for the tank exactly when there was no hold and nothing unusual was found.
-  Whether other milk goes to the drain or the bucket is only tested.
+  for them. Milk is bound for the tank exactly when it isn't held and nothing unusual was found.
+  Held milk goes to the drain, and other unusual milk to the bucket.
 - **The tank.** It never holds more than its capacity. A collection takes all that's in it, and it
   takes no milk for the next 1,800 seconds. That the wash ends then is only tested.
 - **The jar.** Milk waits exactly when it's bound for the tank, is more than 0 grams, and the tank
@@ -166,17 +170,17 @@ The rest is only tested:
 - **Requests.** That a request other than `HOLD` or `UNHOLD` makes the change that it asks for.
 - **Replies.** Their wording, and that they show the right records. That includes the `OVERDUE`
   listing, and storing and paging events.
-- **Some events.** All of `cup`, `missed`, `kicked`, `rinsed` and `washed`, the `hold` and
-  `duration` of a `milked` event, and which of the three verdicts an `admitted` event gives.
+- **Some events.** All of `cup`, `missed`, `kicked`, `rinsed` and `washed`, the `duration` of a
+  `milked` event, and which of the three verdicts an `admitted` event gives.
 - **Timing.** That a free stall opens its gate to a waiting cow, that overdue cows are checked for
   every minute, and the clock's speed.
 - **The simulation.** The animals, what they give the cups' sensors, the cows' starting records, and
   that a seed repeats its run.
 
 src/farm.tests audits long random runs, with troubles in any quarter. From the replies and the
-starting yields, it works out every verdict, expected yield, portion, overdue alert, wait in the jar,
-and `OVERDUE`, `TANK` and `LOAD` reply for itself. src/herd.tests compares the queue with a plain
-list.
+starting yields, it works out every verdict, expected yield, portion, held milking, overdue alert,
+wait in the jar, and `OVERDUE`, `TANK` and `LOAD` reply for itself. src/animal.tests traces the milk
+that a held milking really left in the udder. src/herd.tests compares the queue with a plain list.
 
 Some things are only checked at run time, where a failure panics: that no sum overflows, that a cow
 is only greeted at an idle stall, and that a ration's day never goes backward. A request that panics

@@ -34,6 +34,16 @@ pub type Cow {
   claim every method except [record_milking] { @has_same_past(old self) }
   claim every method except [apply] { @has_same_permission(old self) }
 
+  // Only a quarter that its last cup didn't empty can have held milk.
+  claim every i in 0..4 {
+    not @has_held_milk[i] or @forecasts[i].left_behind is not none
+  }
+
+// Whether a quarter's last cup failed or timed out.
+pub spec fn Cow.is_unfinished(self, quarter: Int) -> Bool {
+  @forecasts.get(quarter) is some(forecast) and forecast.left_behind is not none
+}
+
 // Whether two records hold the same about her milkings.
 pub spec fn Cow.has_same_past(self, other: Cow) -> Bool {
   @is_incomplete == other.is_incomplete
@@ -111,6 +121,11 @@ pub fn Cow.record_milking(edit self, began_at: Time, cluster: Cluster) {
     @forecasts[i].follows(old @forecasts[i], began_at, cup.grams, cup.state is :done)
   }
 
+  // Only a cup that's done clears a quarter of held milk.
+  claim every i, cup in cluster.cups {
+    @has_held_milk[i] == (old @has_held_milk[i] and cup.state is not :done)
+  }
+
   // A quarter's normal isn't moved by unusual milk.
   claim every i in 0..4 {
     if (old @baselines[i]).judge(cluster.cups[i]) is not none { @baselines[i] == old @baselines[i] }
@@ -128,6 +143,8 @@ pub fn Cow.record_milking(edit self, began_at: Time, cluster: Cluster) {
 
 // Her last milking was under a hold, so what its unfinished cups left in her udder is held too.
 pub fn Cow.hold_leftovers(edit self) {
+  claim every i in 0..4 { @has_held_milk[i] == @is_unfinished(i) }
+
   for i, forecast in @forecasts {
     if forecast.left_behind is not none { @has_held_milk[i] = true }
   }

@@ -59,6 +59,13 @@ pub type Stall {
     }
   }
 
+  // Held milk stays in a quarter whatever is set, even if the hold is lifted.
+  claim every pub method except [tick] {
+    every id: CowId {
+      @cows.get(id)?.has_held_milk == (old @cows).get(id)?.has_held_milk
+    }
+  }
+
   // The tank only gets milk that was never marked, and that needs no rinse.
   claim every pub method {
     if @totals.tank != old @totals.tank {
@@ -296,6 +303,20 @@ pub fn Stall.tick(
       and milking.was_held == (milking.destination is some(:drain))
   }
 
+  // A quarter gets held milk when a milking under a hold leaves it unfinished, even if the hold
+  // only came while the milk was waiting. It keeps it until a cup on it is done.
+  claim every id, before in old @cows {
+    @cows.get(id) is some(after) and every i in 0..4 {
+      after.has_held_milk[i] == match old @phase {
+        :milking(visit) if visit.cow == id and @phase is not :milking(_) =>
+          visit.cluster.after_sensing(signals).cups[i].state is not :done
+            and (visit.was_held or before.has_held_milk[i])
+        :stopped(jar) if jar.cow == id and jar.was_held => before.is_unfinished(i)
+        else => before.has_held_milk[i]
+      }
+    }
+  }
+
   // Milk waits exactly when it's bound for the tank and the tank can't take it.
   claim if old @phase is :milking(_)
       and events.last() is some(:milked(milking))
@@ -351,6 +372,14 @@ pub fn Stall.tick(
       and (old @cows).get(visit.cow) is some(before)
       and @cows.get(visit.cow) is some(after)
       and is_recorded(milking, visit.began_at, before, after)
+  }
+
+  // A quarter is unfinished exactly when its cup failed or timed out.
+  claim if old @phase is :milking(visit) and @phase is not :milking(_) {
+    @cows.get(visit.cow) is some(after)
+      and every i, cup in visit.cluster.after_sensing(signals).cups {
+        after.is_unfinished(i) == (cup.state is not :done)
+      }
   }
 
   // A cup that failed or timed out never changes its quarter's daily rate.
