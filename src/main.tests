@@ -1,6 +1,6 @@
 // These tests run the real main on a simulated network and clock.
 import tasks
-import server/scenarios { checkpoint, close, send_sigterm, wait, write_bytes }
+import server/scenarios { checkpoint, close, kill, send_sigterm, start, wait, write_bytes }
 import ./helpers { field, number }
 
 with scenarios
@@ -188,5 +188,41 @@ test "waiting milk goes to one place when a hold, more room and the clock all co
     expect gains
       == if number(at_hold, "tank") == number(before, "tank") { [0, jar] } else { [jar, 0] }
     expect number(send("setup", "TANK"), "level") == number(status, "tank")
+  })
+}
+
+// Returns the word that RUN replies with.
+fn ask_run(connection: Str) -> Text {
+  reply = send(connection, "RUN")
+  expect reply.starts_with("OK run=")
+  word = reply.trim_prefix("OK run=")
+  expect 1 <= word.size <= 32 and word.bytes.all(byte => byte.is_letter() or byte.is_digit())
+  word
+}
+
+test "RUN gives every client the same word, and changes nothing" {
+  with_server(() => {
+    before = send("client", "STATUS\nHERD")
+    word = ask_run("client")
+    expect ask_run("client") == word and ask_run("other") == word
+    expect send("client", "RUN 1") == "ERR args"
+    expect send("client", "STATUS\nHERD") == before
+    expect send("client", "ADVANCE 86400") == "OK time=86400"
+    expect ask_run("client") == word
+  })
+}
+
+test "a poller can tell that its hold was lost in a restart, even if EVENTS still answers" {
+  with_server(() => {
+    expect send("poller", "HOLD 1\nADVANCE 3600") == "OK\nOK time=3600"
+    (word, seen) = (ask_run("poller"), number(send("poller", "STATUS"), "last_event"))
+    kill()
+    start([])
+    expect send("other", "ADVANCE 86400") == "OK time=86400"
+
+    close("poller")
+    expect send("poller", "EVENTS {seen}").starts_with("OK ")
+    expect field(send("poller", "COW 1"), "hold") == "no"
+    expect ask_run("poller") != word
   })
 }
