@@ -1,6 +1,8 @@
 // These tests run the real main on a simulated network and clock.
 import tasks
-import server/scenarios { checkpoint, close, kill, send_sigterm, start, wait, write_bytes }
+import server/scenarios {
+  checkpoint, close, kill, move_clock, power_loss, send_sigterm, start, wait, write_bytes,
+}
 import ./helpers { field, number }
 
 with scenarios
@@ -224,5 +226,37 @@ test "a poller can tell that its hold was lost in a restart, even if EVENTS stil
     expect send("poller", "EVENTS {seen}").starts_with("OK ")
     expect field(send("poller", "COW 1"), "hold") == "no"
     expect ask_run("poller") != word
+  })
+}
+
+type Ending = killed | terminated | power_lost
+type Step = restart(Ending) | reconnect | advance | wait | set_clock_back
+type Steps = List<Step> where it.size <= 12
+
+test "two replies to RUN are the same exactly when no restart came between them" (steps: Steps) {
+  with_server_at("1", () => {
+    var word = ask_run("poller"), earlier = Set<Text>()
+    for step in steps {
+      match step {
+        :restart(ending) => {
+          match ending {
+            :killed => kill()
+            :terminated => send_sigterm()
+            :power_lost => power_loss()
+          }
+
+          close("poller")
+          start([])
+          earlier.add(word)
+          word = ask_run("poller")
+        }
+        :reconnect => close("poller")
+        :advance => expect send("poller", "ADVANCE 3600").starts_with("OK")
+        :wait => wait(2s)
+        :set_clock_back => move_clock(-1s)
+      }
+
+      expect ask_run("poller") == word and not earlier.has(word)
+    }
   })
 }

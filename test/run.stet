@@ -131,18 +131,38 @@ fn poll_with_many_clients(port: net.Port) {
   })
 }
 
-fn main() {
+// Starts the server with the largest herd, and stops it when the work is done.
+fn with_server<E>(port: net.Port, work: fn() fails E) {
   program = Env.get("PROGRAM") else panic("PROGRAM isn't set")
-  port = settings.port("PORT") else panic("PORT isn't set")
   command =
     exec.any_program(program, ["--listen", "127.0.0.1:{port}", "--cows", "1000", "--speed", "0"])
   :started(server) = exec.start(command, exec.Start { output: :pipe, error: :inherit })
     else panic("the server didn't start")
   if Exec.stream(server, :output)?.next() is none { panic("the server didn't start") }
 
-  run_largest_farm(port)
-  collect_largest_loads(port)
-  feed_largest_portions(port)
-  poll_with_many_clients(port)
+  work()
   if exec.stop(server, :term, 10s) is not :exited(0) { panic("the server didn't stop cleanly") }
+}
+
+// Restarts the server with the same options, many times a second.
+fn tell_runs_apart(port: net.Port) {
+  var replies = Set<Text>()
+  for _ in 0..20 {
+    with_server(port, () => {
+      socket = net.connect("127.0.0.1", port)
+      var client = listener.wrap_outgoing(socket.id(), 60s)
+      if not replies.add(ask(edit client, "RUN", "OK run=")) { panic("two starts share a run") }
+    })
+  }
+}
+
+fn main() {
+  port = settings.port("PORT") else panic("PORT isn't set")
+  tell_runs_apart(port)
+  with_server(port, () => {
+    run_largest_farm(port)
+    collect_largest_loads(port)
+    feed_largest_portions(port)
+    poll_with_many_clients(port)
+  })
 }
