@@ -65,6 +65,20 @@ fn number(line: Str, key: Str) -> Int {
     else panic("{line} has no {key}")
 }
 
+// Lifts every hold. In so large a herd many cups have timed out, so some milk is still held.
+fn drain_held_leftovers(port: net.Port) {
+  socket = net.connect("127.0.0.1", port)
+  var client = listener.wrap_outgoing(socket.id(), 60s)
+  for cow in 1..=1_000 { _ = ask(edit client, "UNHOLD {cow}", "OK") }
+  _ = ask(edit client, "ADVANCE 3600", "OK")  // This finishes the last milking under a hold.
+  before = ask(edit client, "STATUS", "OK ")
+  _ = ask(edit client, "ADVANCE 86400", "OK")
+  after = ask(edit client, "STATUS", "OK ")
+  for place in ["tank", "drain"] {
+    if number(after, place) == number(before, place) { panic("no milk went to the {place}") }
+  }
+}
+
 // Checks that a load's lines add up, and returns them.
 fn trace_load(edit client: listener.Connection, load: Int, grams: Int) -> List<Text> {
   lines = ask_for_listing(edit client, "LOAD {load}")
@@ -76,7 +90,6 @@ fn trace_load(edit client: listener.Connection, load: Int, grams: Int) -> List<T
 fn collect_largest_loads(port: net.Port) {
   socket = net.connect("127.0.0.1", port)
   var client = listener.wrap_outgoing(socket.id(), 60s)
-  for cow in 1..=1_000 { _ = ask(edit client, "UNHOLD {cow}", "OK") }
   _ = ask(edit client, "CAPACITY 100000000", "OK")
   for _ in 0..45 { _ = ask(edit client, "ADVANCE 86400", "OK") }
 
@@ -161,6 +174,11 @@ fn main() {
   tell_runs_apart(port)
   with_server(port, () => {
     run_largest_farm(port)
+    drain_held_leftovers(port)
+  })
+
+  // A load can only have every cow in it if none of them has held milk.
+  with_server(port, () => {
     collect_largest_loads(port)
     feed_largest_portions(port)
     poll_with_many_clients(port)
