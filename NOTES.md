@@ -24,7 +24,7 @@
 8. No cow passes the gate before one who was already waiting when she joined the queue, even if they
    joined in the same farm second.
 9. The same seed, with the same requests in the same order at the same farm times, gives the same
-   run.
+   replies and events, apart from the reply to `RUN`.
 10. A cow's expected yield follows what her emptied quarters really give, up or down, however far
     apart her milkings are.
 11. A cup that failed or timed out never changes its quarter's daily rate.
@@ -34,6 +34,7 @@
 15. A minimum portion only ever raises the portion that a cow would have got at that visit, and
     never touches another cow's.
 16. The feed that's reported is exactly what she gets.
+17. Two starts of the server are never taken for one run: `RUN` tells them apart.
 
 ## Other rules
 - An incompletely milked cow may return at once: unless she's blocked, she's admitted on her next

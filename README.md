@@ -11,10 +11,14 @@ milk in loads, each of which can be traced to its cows.
 | Option | Default | Meaning |
 |-|-|-|
 | `--cows N` | 50 | The size of the herd, from 1 to 1,000. One stall keeps up with about 60. |
-| `--seed N` | 1 | The same seed, with the same requests in the same order at the same farm times, gives the same run. |
+| `--seed N` | 1 | The same seed, with the same requests in the same order at the same farm times, gives the same run. Only the reply to `RUN` differs. |
 | `--speed N` | 1 | Farm seconds per real second, up to 3,600. At 0, only `ADVANCE` moves the clock. |
 
 Nothing is saved, and there's no sign-in, so anyone who can reach the port controls the farm.
+
+**A poller should send `RUN` whenever it connects.** If the word has changed, the server has
+restarted and forgotten every setting, even holds. Send your settings again, and read `EVENTS` from
+0, since an id from the earlier run may well be accepted.
 
 ## A session
 Connect with any client that sends lines. Requests are marked `>` here.
@@ -51,6 +55,7 @@ weights are in grams. Cows are numbered from 1, and the teats are `lf`, `rf`, `l
 | `EVENTS id` | A listing of up to 1,000 events after that id. Start with 0. The latest 100,000 are kept, so a gap in the ids means that you've missed some. |
 | `TANK` | The number of the `load` that's being filled, counted from 1, the tank's `level` and `capacity`, and a `state`: `ready` or `washing`. In `STATUS`, `tank` is all that has ever gone in, collected or not. |
 | `LOAD n` | A listing of the cows whose milk is in that load, lowest number first, each with her `milkings` and `yield`. A milking of 0 grams isn't counted. It works for the load that's being filled and the latest 1,000 collected. |
+| `RUN` | `run`, a word of up to 32 letters and digits. It's the same on every connection until the server stops, and different at each start. |
 
 | To set | Effect |
 |-|-|
@@ -174,6 +179,8 @@ The rest is only tested:
   `milked` event, and which of the three verdicts an `admitted` event gives.
 - **Timing.** That a free stall opens its gate to a waiting cow, that overdue cows are checked for
   every minute, and the clock's speed.
+- **Restarts.** That `RUN` gives one word for each start, and a new one at the next. It's made from
+  128 random bits.
 - **The simulation.** The animals, what they give the cups' sensors, the cows' starting records, and
   that a seed repeats its run.
 

@@ -10,7 +10,7 @@ pub fn send(edit farm: Farm, line: Str) -> Text {
 
 fn respond(edit farm: Farm, line: Str) -> Text {
   match protocol.parse(line) {
-    :query(query) => queries.run(farm, query)
+    :query(query) => queries.run(farm, query, run_id: "test")
     :command(command) => commands.run(edit farm, command)
   }
 }

@@ -1,5 +1,6 @@
 // A simulated milking robot and its herd, behind a line-based protocol that README.md describes.
 import cli
+import codec
 import net
 import tasks
 import server/listener
@@ -25,13 +26,16 @@ data Options is cli.Cli {
 // The exit code is 2 for a bad option, and 1 for any other failure.
 fn main() {
   Options { listen: address, cows, seed, speed } = cli.read<Options>("stall")
+
+  // It mustn't come from the seed or the clock, which two starts can share.
+  run_id = codec.hex(Random.bytes(16))
   with Shared = farm.share(Farm(cows, seed)) {
     has_listened = listener.serve(
       address.host,
       address.port,
       talk.options,
       port => Console.line("listening on {address.line_with_port(port)}"),
-      connection => talk.handle_connection(edit connection),
+      connection => talk.handle_connection(edit connection, run_id),
       talk.send_goodbye,
       background: () => pace.keep(speed),
     )

@@ -27,6 +27,7 @@ pub type Query =
   | tank
   | events(after: Int)
   | load(number: Int)
+  | run
 
 pub type Command =
   | set(CowId, Setting)
@@ -63,6 +64,7 @@ pub fn parse(line: [u8]) -> Request {
     ["EVENTS", after] => :query(:events(parse_number(after)))
     ["TANK"] => :query(:tank)
     ["LOAD", number] => :query(:load(parse_number(number)))
+    ["RUN"] => :query(:run)
     ["PERMIT", cow, interval, grams, overdue] =>
       set(cow, :permission(parse_permission(interval, grams, overdue)))
     ["BLOCK", cow] => set(cow, :blocked(true))
@@ -85,7 +87,7 @@ pub fn parse(line: [u8]) -> Request {
 fn is_command(word: Str) -> Bool {
   word is "COW" | "HERD" | "OVERDUE" | "STATUS" | "EVENTS" | "PERMIT" | "BLOCK" | "UNBLOCK" | "HOLD"
     | "UNHOLD" | "FEED" | "ADVANCE" | "FETCH" | "HEALTH" | "TANK" | "LOAD" | "CAPACITY" | "COLLECT"
-    | "PORTION"
+    | "PORTION" | "RUN"
 }
 
 fn set(cow: Str, setting: Setting) -> Request { :command(:set(parse_cow(cow), setting)) }

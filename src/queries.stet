@@ -10,8 +10,8 @@ import ./units { CowId, Quarter, Time }
 
 const events_per_page = 1_000
 
-// Returns the reply.
-pub fn run(farm: Farm, query: Query) -> Text {
+// Returns the reply. `run_id` names this start of the server.
+pub fn run(farm: Farm, query: Query, run_id: Str) -> Text {
   match query {
     :cow(id) => "OK {cow_line(id, farm.stall.cows.get(id) else fail Rejection.missing, farm.now)}"
     :herd => listing(farm.stall.cows.map((id, cow) => cow_line(id, cow, farm.now)))
@@ -20,6 +20,7 @@ pub fn run(farm: Farm, query: Query) -> Text {
     :events(after) => listing(event_lines(farm, after))
     :tank => "OK {tank_line(farm.tank)}"
     :load(number) => listing(load_lines(farm.tank.find_load(number) else fail Rejection.missing))
+    :run => "OK run={run_id}"
   }
 }
 

@@ -19,16 +19,16 @@ pub const options: listener.Options = listener.Options {
   limits: tasks.Limits { cpu: :per_slice(10s), memory: 32 << 20 },
 }
 
-pub fn handle_connection(edit connection: listener.Connection) {
+pub fn handle_connection(edit connection: listener.Connection, run_id: Str) {
   // Each line is run just as it was read, before a reply is sent or another line is read.
-  claim before respond(line) { last listener.Connection.read_line returned line }
+  claim before respond(line, _) { last listener.Connection.read_line returned line }
   claim before listener.Connection.send { has_run_every_line() }
   claim before listener.Connection.read_line { has_run_every_line() }
 
   loop {
     connection.mark_idle()  // A shutdown doesn't wait for a connection that is between requests.
     line = connection.read_line(max_line_size)
-    reply = respond(line) catch reason {
+    reply = respond(line, run_id) catch reason {
       // The client may be speaking another protocol, so its later lines mustn't run as commands.
       if reason is :unknown { return connection.send("ERR unknown\n") }
       "ERR {reason.name}"
@@ -42,7 +42,7 @@ spec fn has_run_every_line() -> Bool {
   after listener.Connection.read_line returned _ { respond called }
 }
 
-fn respond(line: [u8]) -> Text {
+fn respond(line: [u8], run_id: Str) -> Text {
   // A HOLD is only confirmed once it has been run on the farm, and has left her on hold.
   claim every id: CowId {
     if says(line, "HOLD", id) and succeeds {
@@ -59,7 +59,7 @@ fn respond(line: [u8]) -> Text {
   claim before commands.run(_, command) { protocol.parse(line) returns :command(command) }
 
   match protocol.parse(line) {
-    :query(query) => shared_state.read(Shared, farm => queries.run(farm, query))
+    :query(query) => shared_state.read(Shared, farm => queries.run(farm, query, run_id))
     :command(command) => shared_state.change(Shared, (farm, _) => commands.run(edit farm, command))
   }
 }
