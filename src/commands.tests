@@ -589,3 +589,39 @@ test "a hold that's set and lifted between two milkings drains nothing, even aft
   send_all(edit farm, ["HEALTH 1 lr healthy", "FETCH 1", "ADVANCE 800"])
   expect send(edit farm, "STATUS").contains(" tank=12409 drain=0 ")
 }
+
+test "a cow who is set healthy stays well however often she's milked, until HEALTH says otherwise" {
+  var farm = Farm(1, each(1..=5))
+  set_udder_health(edit farm, "healthy")
+  send_all(edit farm, ["PERMIT 1 0 0 43200"])
+  for _ in 0..4_320 { send_all(edit farm, ["FETCH 1", "ADVANCE 600"]) }
+  milkings = events_named(edit farm, "milked")
+  expect milkings.size >= 4_320
+  for report in milkings { expect field(report, "unusual") == "no" }
+  expect number(send(edit farm, "STATUS"), "bucket") == 0
+
+  while farm.stall.phase is :milking(_) { farm.advance(1) }
+  send_all(edit farm, ["HEALTH 1 rf bleeding"])
+  for _ in 0..50 {
+    send_all(edit farm, ["ADVANCE 600", "FETCH 1"])
+    report = next_milking(edit farm)
+    expect report.ends_with(" unusual=rf:blood to=bucket") == (number(report, "rf") > 0)
+  }
+}
+
+test "setting a quarter healthy changes nothing in a run until it prevents an illness" {
+  var farm = Farm(1, 1), plain = Farm(1, 1)
+  set_udder_health(edit farm, "healthy")
+  pass_days(edit farm, 3)
+  pass_days(edit plain, 3)
+  expect events_after(edit farm, 0) == events_after(edit plain, 0)
+}
+
+test "a quarter that no HEALTH has named still gets troubles by chance" {
+  var farm = Farm(1, 1)
+  for teat in ["lf", "rf", "lr"] { send_all(edit farm, ["HEALTH 1 {teat} healthy"]) }
+  send_all(edit farm, ["PERMIT 1 0 0 43200"])
+  for _ in 0..4_320 { send_all(edit farm, ["FETCH 1", "ADVANCE 600"]) }
+  findings = Set.of(events_named(edit farm, "milked").map(line => field(line, "unusual")))
+  expect findings.keys().sorted() == ["no", "rr:blood", "rr:conductivity"]
+}
