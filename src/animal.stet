@@ -30,10 +30,12 @@ type Gland {
   peak_flow: Grams,  // In one second.
   conductivity: Conductivity,
   health: Health = :healthy,
-  recovers_at: Time? = none,
+  is_health_set: Bool = false,  // By a caller.
+  recovers_at: Time? = none,    // From a trouble that came by chance.
   milk: Grams = 0,
   seconds_drawn: Seconds = 0,
 }
+  claim not @is_health_set or @recovers_at is none
 
 pub type Animal {
   glands: [Gland; 4],
@@ -43,6 +45,16 @@ pub type Animal {
   usual_gap: Seconds,
   miss_chance: F64,  // For each attempt to attach a cup.
   kick_chance: F64,  // For each second that a cup is on.
+}
+  // A health that a caller has set only changes when it's set again.
+  claim every method except [set_health] {
+    every quarter: Quarter { @health_as_set(quarter) == (old self).health_as_set(quarter) }
+  }
+
+// The health that a quarter really has, or none if it has never been set.
+pub spec fn Animal.health_as_set(self, quarter: Quarter) -> Health? {
+  gland = @glands[Int(quarter)]
+  if gland.is_health_set { gland.health } else { none }
 }
 
 pub fn Animal.new(edit rng: Rng) -> Animal {
@@ -91,8 +103,13 @@ pub fn Animal.fetch(edit self, now: Time, fetch_number: Size) {
 
 // A trouble that's set here lasts until it's changed again.
 pub fn Animal.set_health(edit self, quarter: Quarter, health: Health) {
+  claim every other: Quarter {
+    @health_as_set(other) == if other == quarter { health } else { (old self).health_as_set(other) }
+  }
+
   edit gland = @glands[Int(quarter)]
   gland.health = health
+  gland.is_health_set = true
   gland.recovers_at = none
 }
 

@@ -1,8 +1,9 @@
 // The requests that change the farm.
 import ./farm { Farm }
+import ./herd { health_as_set }
 import ./protocol { Command, Rejection }
 import ./stall { is_held }
-import ./units { CowId }
+import ./units { CowId, Quarter }
 
 // Returns the reply.
 pub fn run(edit farm: Farm, command: Command) -> Text {
@@ -17,6 +18,19 @@ pub fn run(edit farm: Farm, command: Command) -> Text {
       } else {
         is_held((old farm).stall.cows, id)
       }
+  }
+
+  // A quarter has the health that it was last set to, whatever other commands are run.
+  claim every id: CowId, quarter: Quarter {
+    health_as_set(farm.herd.animals, id, quarter)
+      == if succeeds
+          and command is :set_health(cow, teat, health)
+          and cow == id
+          and teat == quarter {
+            health
+          } else {
+            health_as_set((old farm).herd.animals, id, quarter)
+          }
   }
 
   match command {

@@ -4,7 +4,7 @@ import shared_state { SharedState, Visitor }
 import ./cow { Cow, Setting }
 import ./cup { Signal }
 import ./events { Account, Event, feed_in, milk_in }
-import ./herd { Herd, HerdSize, is_ahead, is_waiting, keeps_place }
+import ./herd { Herd, HerdSize, is_ahead, is_waiting, keeps_place, keeps_set_health }
 import ./journal { Journal }
 import ./load { Load }
 import ./overdue { Watch }
@@ -108,6 +108,9 @@ pub fn Farm.collect(edit self) -> Load? {
 }
 
 pub fn Farm.advance(edit self, seconds: Seconds) {
+  // The clock never changes a health that a caller has set.
+  claim keeps_set_health(old @herd.animals, @herd.animals)
+
   for _ in 0..seconds { @pass_second() }
 }
 

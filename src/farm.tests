@@ -42,9 +42,9 @@ type Record {
   is_blocked: Bool = false,
   is_held: Bool = false,
   is_incomplete: Bool = false,
-  held_teats: Set<Text> = Set(),                    // Those that have held milk in them.
-  was_overdue: Bool = false,                        // At the last whole minute.
-  healths: List<Text> = List.filled(4, "healthy"),  // A healthy one may get a trouble by chance.
+  held_teats: Set<Text> = Set(),                  // Those that have held milk in them.
+  was_overdue: Bool = false,                      // At the last whole minute.
+  healths: List<Text> = List.filled(4, "unset"),  // One that's unset may get a trouble by chance.
 }
 
 fn Record.expected(self, time: Int) -> Int { @estimates.sum(estimate => estimate.at(time)) }
@@ -395,7 +395,7 @@ fn Auditor.deliver(edit self, line: Str, cups: [Text]) {
 fn Auditor.check_finding(edit self, line: Str, teat: Str, healths: [Text]) {
   unusual = field(line, "unusual")
   finding = unusual.split(',').first_where(part => part.starts_with(teat)) else "none"
-  if number(line, teat) == 0 {
+  if number(line, teat) == 0 or healths.all(health => health is "healthy" | "awkward") {
     expect finding == "none"
   } else if healths.all(health => health is "mastitis" | "bleeding") {
     expect healths.any(

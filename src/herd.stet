@@ -19,6 +19,9 @@ pub type Herd {
     every id: CowId { keeps_place(old @animals, @animals, id) }
   }
 
+  // **Health.** One that a caller has set only changes when it's set again.
+  claim every pub method except [set_health] { keeps_set_health(old @animals, @animals) }
+
 // A cow who is waiting is ahead of any who wanders up in a later second.
 claim every a: Animal, b: Animal {
   if a.arrives_at < b.arrives_at { a.place() < b.place() }
@@ -34,6 +37,16 @@ pub spec fn is_ahead(animals: Map<CowId, Animal>, id: CowId, other: CowId) -> Bo
 
 pub spec fn keeps_place(before: Map<CowId, Animal>, after: Map<CowId, Animal>, id: CowId) -> Bool {
   before.get(id)?.place() == after.get(id)?.place()
+}
+
+pub spec fn health_as_set(animals: Map<CowId, Animal>, id: CowId, quarter: Quarter) -> Health? {
+  if animals.get(id) is some(animal) { animal.health_as_set(quarter) } else { none }
+}
+
+pub spec fn keeps_set_health(before: Map<CowId, Animal>, after: Map<CowId, Animal>) -> Bool {
+  every id: CowId, quarter: Quarter {
+    health_as_set(after, id, quarter) == health_as_set(before, id, quarter)
+  }
 }
 
 pub fn Herd.new(size: HerdSize, seed: Int) -> Herd {
