@@ -35,6 +35,7 @@
     never touches another cow's.
 16. The feed that's reported is exactly what she gets.
 17. Two starts of the server are never taken for one run: `RUN` tells them apart.
+18. A quarter's health that a caller has set, even to `healthy`, only changes when it's set again.
 
 ## Other rules
 - An incompletely milked cow may return at once: unless she's blocked, she's admitted on her next
@@ -82,7 +83,7 @@
 - A `LOAD` whose number has a sign, or is too large for 64 bits, is `ERR bad`, like a cow's.
 - Cows who wander up in the same second join the queue lowest number first, and ahead of any cow
   who is fetched in that second.
-- Quarters also get troubles by chance, which pass in a few days. One set by `HEALTH` lasts until
-  it's changed.
+- A quarter that no `HEALTH` has named gets troubles by chance, which pass in a few days. Once it has
+  been named, nothing but a restart leaves it to chance again.
 - Nothing is saved across a restart, which makes a new farm from the seed, with an empty tank that
   has no limit, no collected loads and no holds.

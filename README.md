@@ -71,7 +71,7 @@ weights are in grams. Cows are numbered from 1, and the teats are `lf`, `rf`, `l
 | `ADVANCE seconds` | Runs the farm for up to 86,400 seconds at once. |
 | `FETCH cow` | She joins the back of the queue at the gate, even if she's in the stall. If she's in the queue already, nothing changes. |
 | `COLLECT` | The tanker takes all that's in the tank, and the reply has its `load` and `yield`. The next load begins, and the tank is washed for 1,800 seconds. |
-| `HEALTH cow teat state` | Makes a quarter `healthy`, `mastitis`, `bleeding`, or `awkward` so that no cup attaches. |
+| `HEALTH cow teat state` | Makes a quarter `healthy`, `mastitis`, `bleeding`, or `awkward` so that no cup attaches. That lasts until the next `HEALTH` for that quarter. A cup on a healthy one can still miss or be kicked off. |
 
 | Event | Fields |
 |-|-|
@@ -171,6 +171,9 @@ decisions and records, and the gaps that they share are listed after them.
   up in a later second. Fetching a waiting cow changes nothing. A waiting cow keeps her place until
   she passes the gate, and nobody is ahead of her when she does. The order of cows who wander up in
   the same second is only tested.
+- **Health.** Once a quarter's health has been set, it stays so until it's set again, whatever other
+  commands are run and however much time passes. What a health does to the milk and the cups is only
+  tested.
 
 The rest is only tested:
 - **Requests.** That a request other than `HOLD` or `UNHOLD` makes the change that it asks for.

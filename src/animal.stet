@@ -12,7 +12,8 @@ const fade_divisor = 25
 
 const shortest_gap = 30 * minute  // Between two visits that she chooses to make.
 
-// The chance that a healthy quarter has developed a trouble by its next milking.
+// The chance that a healthy quarter has developed a trouble by its next milking, unless a caller
+// has set its health.
 const trouble_chance = 0.002
 
 // What can be wrong with a quarter, and what that does to its yield and its milk's conductivity.
@@ -101,7 +102,7 @@ pub fn Animal.fetch(edit self, now: Time, fetch_number: Size) {
   @fetch_number = fetch_number
 }
 
-// A trouble that's set here lasts until it's changed again.
+// A health that's set here lasts until it's changed again.
 pub fn Animal.set_health(edit self, quarter: Quarter, health: Health) {
   claim every other: Quarter {
     @health_as_set(other) == if other == quarter { health } else { (old self).health_as_set(other) }
@@ -146,6 +147,8 @@ fn Gland.update_health(edit self, now: Time, edit rng: Rng) {
     @health = :healthy
     @recovers_at = none
   } else if @health is :healthy and rng.chance(trouble_chance) {
+    // The chance is drawn first, so that setting a health doesn't shift the rest of a seed's run.
+    if @is_health_set { return }
     @health = troubles[rng.below(troubles.size)]
     @recovers_at = now + rng.between(day / 2, 3 * day)
   }

@@ -114,7 +114,7 @@ fn Tracer.advance(edit self, edit farm: Farm, seconds: Seconds) {
 test "milk that a milking under a hold left in her udder never reaches the tank" {
   seed = each(0..12)
   var farm = Farm(1, seed), rng = random.stream(seed, 1), tracer = Tracer {}
-  for _ in 0..2_000 {
+  for _ in 0..4_000 {
     teat = Quarter.all[rng.below(4)].name
     request: Text = match rng.below(20) {
       0 | 1 => "HOLD 1"

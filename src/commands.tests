@@ -618,10 +618,14 @@ test "setting a quarter healthy changes nothing in a run until it prevents an il
 }
 
 test "a quarter that no HEALTH has named still gets troubles by chance" {
-  var farm = Farm(1, 1)
-  for teat in ["lf", "rf", "lr"] { send_all(edit farm, ["HEALTH 1 {teat} healthy"]) }
-  send_all(edit farm, ["PERMIT 1 0 0 43200"])
-  for _ in 0..4_320 { send_all(edit farm, ["FETCH 1", "ADVANCE 600"]) }
-  findings = Set.of(events_named(edit farm, "milked").map(line => field(line, "unusual")))
+  var findings = Set<Text>()
+  for seed in 1..=5 {
+    var farm = Farm(1, seed)
+    for teat in ["lf", "rf", "lr"] { send_all(edit farm, ["HEALTH 1 {teat} healthy"]) }
+    send_all(edit farm, ["PERMIT 1 0 0 43200"])
+    for _ in 0..4_320 { send_all(edit farm, ["FETCH 1", "ADVANCE 600"]) }
+    for report in events_named(edit farm, "milked") { findings.add(field(report, "unusual")) }
+  }
+
   expect findings.keys().sorted() == ["no", "rr:blood", "rr:conductivity"]
 }

@@ -111,13 +111,18 @@ pub fn Farm.advance(edit self, seconds: Seconds) {
   // The clock never changes a health that a caller has set.
   claim keeps_set_health(old @herd.animals, @herd.animals)
 
-  for _ in 0..seconds { @pass_second() }
+  for _ in 0..seconds {
+    invariant keeps_set_health(old @herd.animals, @herd.animals)
+
+    @pass_second()
+  }
 }
 
 // As a call, this costs a tenth more.
 inline fn Farm.pass_second(edit self) {
   // Milk doesn't wait through a second in which it could have been sent.
   claim if @stall.phase is :stopped(jar) { not jar.was_held and not @tank.can_take(jar.grams) }
+  claim keeps_set_health(old @herd.animals, @herd.animals)
 
   @now += 1
   if @tank.finish_wash(@now) { @journal.add(@now, :washed) }
@@ -169,6 +174,7 @@ fn open_gate(edit stall: Stall, edit herd: Herd, now: Time, edit events: List<Ev
   }
 
   claim stall.totals == (old stall).totals and stall.phase is not :stopped(_)
+  claim keeps_set_health((old herd).animals, herd.animals)
 
   // **The queue.** The cow who is reported is the one at the front, and only she leaves the queue.
   // If nobody is reported, nobody was waiting.
@@ -209,6 +215,7 @@ fn run_stall(
 
   claim tank.wash_ends_at == (old tank).wash_ends_at
   claim every id: CowId { keeps_place((old herd).animals, herd.animals, id) }
+  claim keeps_set_health((old herd).animals, herd.animals)
 
   signals: [Signal; 4] = if stall.phase is :milking(visit) {
     herd.respond(visit.cow, visit.cluster.actions())

@@ -591,7 +591,7 @@ test "the rules hold while minimum portions and allowances change" {
 }
 
 test "the rules hold for a herd that keeps the stall busy" {
-  auditor = audit(120, 1, 1_500)
+  auditor = audit(120, 1, 3_000)
   for teat in teats {
     expect auditor.met.has("{teat}:blood") and auditor.met.has("{teat}:conductivity")
   }
