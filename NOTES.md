@@ -1,11 +1,10 @@
 # Notes
 
 ## Open questions
-- May a minimum portion take a cow past her daily allowance? The ticket for `PORTION` says that she
-  gets her minimum "whatever the hour and whatever her verdict", but doesn't mention the allowance,
-  and SPEC.md says that no cow gets more than that. So the allowance wins: if less than her minimum
-  is left of it, she gets just what's left, which may be nothing. With `--cows 1 --seed 1` and
-  `PORTION 1 4000`, her first day's portions are 4,000, 2,000 and 0. `FEED` can give her more.
+- Does it matter that a quarter that has been milked out isn't quite empty? Milk that a milking under
+  a hold left must never reach the tank, but the owner also says that a cup that's `done` clears its
+  quarter. Such a cup leaves up to 15 grams in the simulated quarter. They count as milked out, so
+  they go wherever her next milking does.
 
 ## Rules that must always hold
 1. A milking is under a hold if its cow was on hold at any moment from her admission until its milk
@@ -25,8 +24,8 @@
    joined in the same farm second.
 9. The same seed, with the same requests in the same order at the same farm times, gives the same
    replies and events, apart from the reply to `RUN`.
-10. A cow's expected yield follows what her emptied quarters really give, up or down, however far
-    apart her milkings are.
+10. A cow's expected yield follows what her emptied quarters really give, up or down, when her
+    milkings are 4 hours or more apart, however much more.
 11. A cup that failed or timed out never changes its quarter's daily rate.
 12. The tank never holds more than its capacity, and takes no milk while it's being washed.
 13. A collected load never changes.
@@ -47,8 +46,7 @@
   a `BLOCK` and an `UNBLOCK`, isn't seen. `OVERDUE` is exact.
 - A milking that's under way isn't stopped by `BLOCK`, and a hold doesn't recall milk that has
   already been sent.
-- A cup that ends as `done` clears its quarter's held milk even if it gave nothing. The simulated
-  quarter then still has up to 15 grams, which count as milked out.
+- A cup that ends as `done` clears its quarter's held milk, even if it gave nothing.
 - Only an admitted cow is fed, with one portion of at most 4,000 grams as she comes in.
 - A feed allowance is for a calendar day of the farm's clock, so the 24 hours around a midnight can
   hold more than one allowance.
