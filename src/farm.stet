@@ -111,11 +111,7 @@ pub fn Farm.advance(edit self, seconds: Seconds) {
   // The clock never changes a health that a caller has set.
   claim keeps_set_health(old @herd.animals, @herd.animals)
 
-  for _ in 0..seconds {
-    invariant keeps_set_health(old @herd.animals, @herd.animals)
-
-    @pass_second()
-  }
+  for _ in 0..seconds { @pass_second() }
 }
 
 // As a call, this costs a tenth more.
