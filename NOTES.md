@@ -1,10 +1,10 @@
 # Notes
 
 ## Open questions
-- Does it matter that a quarter that has been milked out isn't quite empty? Milk that a milking under
-  a hold left must never reach the tank, but the owner also says that a cup that's `done` clears its
-  quarter. Such a cup leaves up to 15 grams in the simulated quarter. They count as milked out, so
-  they go wherever her next milking does.
+- Does it matter that a quarter that has been milked out isn't quite empty? Milk that a milking
+  under a hold left must never reach the tank, but the owner also says that a cup that's `done`
+  clears its quarter. Such a cup leaves up to 15 grams in the simulated quarter. They count as
+  milked out, so they go wherever her next milking does.
 
 ## Rules that must always hold
 1. A milking is under a hold if its cow was on hold at any moment from her admission until its milk
@@ -81,7 +81,7 @@
 - A `LOAD` whose number has a sign, or is too large for 64 bits, is `ERR bad`, like a cow's.
 - Cows who wander up in the same second join the queue lowest number first, and ahead of any cow
   who is fetched in that second.
-- A quarter that no `HEALTH` has named gets troubles by chance, which pass in a few days. Once it has
-  been named, nothing but a restart leaves it to chance again.
+- A quarter that no `HEALTH` has named gets troubles by chance, which pass in a few days. Once it
+  has been named, nothing but a restart leaves it to chance again.
 - Nothing is saved across a restart, which makes a new farm from the seed, with an empty tank that
   has no limit, no collected loads and no holds.

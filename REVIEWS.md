@@ -93,5 +93,5 @@ unless they say otherwise.
 Of the first review's gaps, the owner has already accepted 2 and 8, in the ticket of commit c498adb,
 and that a restart saves nothing, in that of dfc8d36.
 
-The ticket of commit a92c33a had the first review's gap 1 mended, and the second's 1 and 5. In it the
-owner accepted all the other gaps of both reviews as they are.
+The ticket of commit a92c33a had the first review's gap 1 mended, and the second's 1 and 5. In it
+the owner accepted all the other gaps of both reviews as they are.
