@@ -1,11 +1,5 @@
 # Notes
 
-## Open questions
-- Does it matter that a quarter that has been milked out isn't quite empty? Milk that a milking
-  under a hold left must never reach the tank, but the owner also says that a cup that's `done`
-  clears its quarter. Such a cup leaves up to 15 grams in the simulated quarter. They count as
-  milked out, so they go wherever her next milking does.
-
 ## Rules that must always hold
 1. A milking is under a hold if its cow was on hold at any moment from her admission until its milk
    left the jar. Neither its milk, nor what its failed or timed-out cups left in her quarters, ever

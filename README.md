@@ -103,7 +103,9 @@ with `hold=yes` and goes down the drain, though that alone leaves no held milk i
 quarters. If it gives nothing, the milking is routed as usual. `hold` in `COW` and `HERD` shows only
 what you set. **A hold that's set and lifted between two milkings drains nothing,** so keep it on
 until she has been milked. And a cow whose cup goes on timing out, as can happen in a crowded herd,
-has her milk drained until she's milked often enough to empty that quarter.
+has her milk drained until she's milked often enough to empty that quarter. A cup that's `done` has
+milked its quarter out. The up to 15 grams that it leaves aren't held milk, so they can reach the
+tank with her next milking.
 
 A cow's `expected` yield is learned from what each of her quarters gives, between two successive
 milkings that both emptied it and began 4 hours or more apart. So a quarter that is never emptied
