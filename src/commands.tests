@@ -10,6 +10,7 @@ test "a rejected request is told why, and changes nothing" {
     ("HERD 1", "args"),
     ("PERMIT 1 0 0", "args"),
     ("COW daisy", "bad"),
+    ("COW +1", "bad"),
     ("COW 99999999999999999999", "bad"),
     ("PERMIT 1 -1 0 10", "bad"),
     ("PERMIT 1 11 0 10", "bad"),
@@ -40,6 +41,19 @@ test "a rejected request is told why, and changes nothing" {
   }
 
   expect send(edit farm, "HERD") == before
+}
+
+test "of a request's two faults, args comes before bad, and bad before missing" {
+  var farm = Farm(1, 1)
+  expect send(edit farm, "FEED x") == "ERR args"
+  expect send(edit farm, "FEED 2 100001") == "ERR bad"
+  expect send(edit farm, "FEED 2 100000") == "ERR missing"
+}
+
+test "leading zeros, extra spaces and tabs don't change a request" {
+  var farm = Farm(1, 1)
+  reply = send(edit farm, each("COW 001", "  COW   1  ", "COW\t1"))
+  expect reply.starts_with("OK cow=1 ") and reply == send(edit farm, "COW 1")
 }
 
 test "a permission is set for one cow, and decides her verdict" {
@@ -226,6 +240,21 @@ test "a cow is reported once each time she becomes overdue" {
   expect send(edit farm, "OVERDUE") == "OK 0"
   send_all(edit farm, ["HEALTH 1 lf awkward", "ADVANCE 86400"])
   expect events_named(edit farm, "overdue").size == 2
+}
+
+test "an alert goes by what's true at each whole minute, and OVERDUE by what's true now" {
+  var farm = Farm(1, 1)
+  send_all(edit farm, ["PERMIT 1 0 0 0", "ADVANCE 59"])
+  expect send(edit farm, "OVERDUE") == "OK 1\ncow=1 elapsed=15979"
+  send_all(edit farm, ["PERMIT 1 21600 8000 43200", "ADVANCE 1"])
+  expect send(edit farm, "EVENTS 0") == "OK 0"
+
+  send_all(edit farm, ["PERMIT 1 0 0 0", "ADVANCE 60"])
+  expect events_after(edit farm, 0) == ["id=1 time=120 event=overdue cow=1 elapsed=16040"]
+  send_all(edit farm, ["BLOCK 1", "UNBLOCK 1", "ADVANCE 60"])
+  expect send(edit farm, "EVENTS 1") == "OK 0"
+  send_all(edit farm, ["BLOCK 1", "ADVANCE 60", "UNBLOCK 1", "ADVANCE 60"])
+  expect events_after(edit farm, 1) == ["id=2 time=300 event=overdue cow=1 elapsed=16220"]
 }
 
 test "fetched cows come to the gate in the order that they were fetched" {
@@ -588,6 +617,47 @@ test "a hold that's set and lifted between two milkings drains nothing, even aft
   send_all(edit farm, ["HEALTH 1 lr awkward", "ADVANCE 15100", "HOLD 1", "ADVANCE 10", "UNHOLD 1"])
   send_all(edit farm, ["HEALTH 1 lr healthy", "FETCH 1", "ADVANCE 800"])
   expect send(edit farm, "STATUS").contains(" tank=12409 drain=0 ")
+}
+
+test "a block doesn't stop a milking, and a hold doesn't recall milk that has been sent" {
+  var farm = Farm(1, 1)
+  send_all(edit farm, ["ADVANCE 14800"])
+  expect field(send(edit farm, "STATUS"), "state") == "milking"
+  send_all(edit farm, ["BLOCK 1", "FETCH 1", "ADVANCE 300"])
+  report = milking_at(edit farm, 15_046)
+  expect number(report, "yield") == 12_229
+  expect report.ends_with(" complete=yes hold=no unusual=no to=tank")
+  expect events_named(edit farm, "released")
+    .any(line => line.ends_with(" time=15047 event=released cow=1 verdict=blocked"))
+
+  send_all(edit farm, ["HOLD 1", "ADVANCE 1"])
+  expect send(edit farm, "STATUS").contains(" tank=12229 drain=0 ")
+  expect send(edit farm, "LOAD 1") == "OK 1\ncow=1 milkings=1 yield=12229"
+}
+
+test "unusual milk is drained if it has held leftovers in it, and then goes to the bucket" {
+  var farm = farm_after_failed_cup()
+  send_all(edit farm, ["HEALTH 1 lr bleeding", "FETCH 1", "ADVANCE 800"])
+  report = milking_at(edit farm, 15_550)
+  expect number(report, "yield") == 3_822
+  expect report.ends_with(" hold=yes unusual=lr:blood to=drain")
+
+  send_all(edit farm, ["ADVANCE 30000"])
+  next = milking_at(edit farm, 38_823)
+  expect number(next, "yield") == 10_224 and next.ends_with(" hold=no unusual=lr:blood to=bucket")
+  expect send(edit farm, "STATUS").contains(" tank=0 drain=12466 bucket=10224 ")
+}
+
+test "a hold that comes during the rinse is too late for that milking and for what it left" {
+  var farm = Farm(1, 1)
+  send_all(edit farm, ["HEALTH 1 lr awkward", "HEALTH 1 lf bleeding", "ADVANCE 15100"])
+  expect send(edit farm, "STATUS").ends_with(" bucket=8644 state=rinsing")
+
+  send_all(edit farm, ["HOLD 1", "ADVANCE 1", "UNHOLD 1"])
+  send_all(edit farm, ["HEALTH 1 lr healthy", "HEALTH 1 lf healthy", "FETCH 1", "ADVANCE 800"])
+  report = milking_at(edit farm, 15_560)
+  expect number(report, "yield") == 3_818 and number(report, "lr") == 3_654
+  expect report.ends_with(" hold=no unusual=no to=tank")
 }
 
 test "a cow who is set healthy stays well however often she's milked, until HEALTH says otherwise" {

@@ -1,7 +1,8 @@
 // These tests run the real main on a simulated network and clock.
 import tasks
 import server/scenarios {
-  checkpoint, close, kill, move_clock, power_loss, send_sigterm, start, wait, write_bytes,
+  checkpoint, close, kill, move_clock, power_loss, run_command, send_sigterm, start, wait,
+  write_bytes,
 }
 import ./helpers { field, number }
 
@@ -30,11 +31,32 @@ test "the herd has as many cows as were asked for" {
   })
 }
 
+test "an option that's out of range is named, and the exit code is 2" {
+  (option, value) = each(("--cows", 0), ("--cows", 1_001), ("--speed", 3_601))
+  scenarios.run(main, autostart: false, () => {
+    result = run_command("--listen 127.0.0.1:8090 {option} {value}")
+    expect result.exit_code == 2 and result.stderr.contains(option)
+  })
+}
+
+test "the exit code is 1 if the port is in use" {
+  with_server(() => { expect run_command("--listen 127.0.0.1:8090").exit_code == 1 })
+}
+
 test "a line that isn't a command closes the connection, and the lines after it aren't run" {
   with_server(() => {
     reply = write_bytes("stranger", "HELLO\nCOW 1\n", 1s)
     expect reply.bytes() == "ERR unknown\n"
     expect reply.is_closed()
+  })
+}
+
+test "a line that isn't UTF-8 closes the connection, and the lines after it aren't run" {
+  with_server(() => {
+    reply = write_bytes("stranger", concat(["HOLD ", [255], "\nHOLD 1\n"]), 1s)
+    expect reply.bytes() == "ERR unknown\n"
+    expect reply.is_closed()
+    expect field(send("client", "COW 1"), "hold") == "no"
   })
 }
 
@@ -44,9 +66,10 @@ test "an empty tank is no reason to close the connection" {
   })
 }
 
-test "a line that's too long closes the connection" {
+test "a line of 256 bytes is answered, and a longer one closes the connection" {
   with_server(() => {
-    reply = write_bytes("client", "COW {"0".repeat(300)}1\n", 1s)
+    expect send("client", "COW {"0".repeat(251)}1") == send("client", "COW 1")
+    reply = write_bytes("client", "COW {"0".repeat(each(252, 300))}1\n", 1s)
     expect reply.bytes() == "ERR long\n"
     expect reply.is_closed()
   })

@@ -143,6 +143,20 @@ test "a milking that ends a second before the wash does waits for that second" {
   expect names_at(edit farm, 39_378) == ["washed", "sent"]
 }
 
+test "a cow who is fetched while her own milk waits passes the gate a second after it's sent" {
+  var farm = collected_at(37_578)
+  send_all(edit farm, ["ADVANCE 1799", "FETCH 1"])
+  status = send(edit farm, "STATUS")
+  expect number(status, "queue") == 1 and status.ends_with(" state=stopped cow=1 jar=9775")
+
+  send_all(edit farm, ["ADVANCE 2"])
+  expect events_after(edit farm, number(status, "last_event")) == [
+    "id=21 time=39378 event=washed",
+    "id=22 time=39378 event=sent cow=1 yield=9775 to=tank",
+    "id=23 time=39379 event=released cow=1 verdict=too_soon",
+  ]
+}
+
 test "milk for the drain or the bucket doesn't wait for a wash" {
   // A trouble that's set before she's admitted would change the run's chances, and so its times.
   (delay, request, to) = each((0, "HOLD 1", "drain"), (70, "HEALTH 1 lf bleeding", "bucket"))
