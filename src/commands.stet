@@ -2,7 +2,7 @@
 import ./farm { Farm }
 import ./herd { health_as_set }
 import ./protocol { Command, Rejection }
-import ./stall { is_held }
+import ./stall { is_on_hold }
 import ./units { CowId, Quarter }
 
 // Returns the reply.
@@ -12,11 +12,11 @@ pub fn run(edit farm: Farm, command: Command) -> Text {
 
   // A hold reaches the stall, and no other command begins or ends one.
   claim every id: CowId {
-    is_held(farm.stall.cows, id)
+    is_on_hold(farm.stall.cows, id)
       == if succeeds and command is :set(named, :hold(is_on)) and named == id {
         is_on
       } else {
-        is_held((old farm).stall.cows, id)
+        is_on_hold((old farm).stall.cows, id)
       }
   }
 

@@ -29,14 +29,14 @@ pub type Cow {
   pub readonly baselines: [Baseline; 4],
 
   // Whether each quarter still has milk that a milking under a hold left in it.
-  pub readonly has_held_milk: [Bool; 4] = [false; 4],
+  pub readonly has_held_leftovers: [Bool; 4] = [false; 4],
 }
   claim every method except [record_milking] { @has_same_past(old self) }
   claim every method except [apply] { @has_same_permission(old self) }
 
-  // Only a quarter that its last cup didn't empty can have held milk.
+  // Only a quarter that its last cup didn't empty can have held leftovers.
   claim every i in 0..4 {
-    not @has_held_milk[i] or @forecasts[i].left_behind is not none
+    not @has_held_leftovers[i] or @forecasts[i].left_behind is not none
   }
 
 // Whether a quarter's last cup failed or timed out.
@@ -101,10 +101,10 @@ pub fn Cow.findings(self, cluster: Cluster) -> [Finding?; 4] {
   findings
 }
 
-// Whether a milking that hasn't been recorded yet took any milk from a quarter that has held milk.
-pub fn Cow.gave_held_milk(self, cluster: Cluster) -> Bool {
+// Whether a milking that hasn't been recorded yet took any milk from a quarter with held leftovers.
+pub fn Cow.gave_held_leftovers(self, cluster: Cluster) -> Bool {
   for i, cup in cluster.cups {
-    if @has_held_milk[i] and cup.grams > 0 { return true }
+    if @has_held_leftovers[i] and cup.grams > 0 { return true }
   }
 
   false
@@ -121,9 +121,9 @@ pub fn Cow.record_milking(edit self, began_at: Time, cluster: Cluster) {
     @forecasts[i].follows(old @forecasts[i], began_at, cup.grams, cup.state is :done)
   }
 
-  // Only a cup that's done clears a quarter of held milk.
+  // Only a cup that's done clears a quarter of held leftovers.
   claim every i, cup in cluster.cups {
-    @has_held_milk[i] == (old @has_held_milk[i] and cup.state is not :done)
+    @has_held_leftovers[i] == (old @has_held_leftovers[i] and cup.state is not :done)
   }
 
   // A quarter's normal isn't moved by unusual milk.
@@ -134,7 +134,7 @@ pub fn Cow.record_milking(edit self, began_at: Time, cluster: Cluster) {
   for i, cup in cluster.cups {
     @forecasts[i].record(began_at, cup.grams, cup.state is :done)
     @baselines[i].learn(cup)
-    if cup.state is :done { @has_held_milk[i] = false }
+    if cup.state is :done { @has_held_leftovers[i] = false }
   }
 
   @is_incomplete = not cluster.is_complete()
@@ -143,9 +143,9 @@ pub fn Cow.record_milking(edit self, began_at: Time, cluster: Cluster) {
 
 // Her last milking was under a hold, so what its unfinished cups left in her udder is held too.
 pub fn Cow.hold_leftovers(edit self) {
-  claim every i in 0..4 { @has_held_milk[i] == @is_unfinished(i) }
+  claim every i in 0..4 { @has_held_leftovers[i] == @is_unfinished(i) }
 
   for i, forecast in @forecasts {
-    if forecast.left_behind is not none { @has_held_milk[i] = true }
+    if forecast.left_behind is not none { @has_held_leftovers[i] = true }
   }
 }

@@ -22,7 +22,7 @@ pub data Milking {
   yields: [Grams; 4],
   duration: Seconds,
   is_complete: Bool,
-  was_held: Bool,  // She was on hold, or gave milk that an earlier hold had left in her udder.
+  is_held: Bool,  // It was under a hold, or gave held leftovers.
   findings: [Finding?; 4],
   destination: Destination?,  // None if the milk has to wait in the jar.
 }
@@ -95,7 +95,7 @@ fn Milking.line(self) -> Text {
   for i, grams in @yields { line.add(" {Quarter.all[i].name}={grams}") }
   line
     + " duration={@duration} complete={yes_or_no(@is_complete)}"
-    + " hold={yes_or_no(@was_held)} unusual={findings_text(@findings)}"
+    + " hold={yes_or_no(@is_held)} unusual={findings_text(@findings)}"
     + " to={@destination?.name else "jar"}"
 }
 

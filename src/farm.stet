@@ -8,7 +8,7 @@ import ./herd { Herd, HerdSize, is_ahead, is_waiting, keeps_place, keeps_set_hea
 import ./journal { Journal }
 import ./load { Load }
 import ./overdue { Watch }
-import ./stall { eaten_on, is_held, milk_at, Stall }
+import ./stall { eaten_on, is_on_hold, milk_at, Stall }
 import ./tank { Capacity, Tank }
 import ./units { CowId, minute, Seconds, Time }
 
@@ -26,13 +26,15 @@ pub type Farm {
 }
   // **Holds.** Nothing but a setting begins or ends one, so the clock never does.
   claim every method except [apply] {
-    every id: CowId { is_held(@stall.cows, id) == is_held(old @stall.cows, id) }
+    every id: CowId {
+      is_on_hold(@stall.cows, id) == is_on_hold(old @stall.cows, id)
+    }
   }
 
   // While a cow is on hold, none of her milk is added to any load.
   claim every method {
     every id: CowId {
-      if is_held(old @stall.cows, id) { @tank.milk_from(id) == (old @tank).milk_from(id) }
+      if is_on_hold(old @stall.cows, id) { @tank.milk_from(id) == (old @tank).milk_from(id) }
     }
   }
 
@@ -117,7 +119,7 @@ pub fn Farm.advance(edit self, seconds: Seconds) {
 // As a call, this costs a tenth more.
 inline fn Farm.pass_second(edit self) {
   // Milk doesn't wait through a second in which it could have been sent.
-  claim if @stall.phase is :stopped(jar) { not jar.was_held and not @tank.can_take(jar.grams) }
+  claim if @stall.phase is :stopped(jar) { not jar.is_under_hold and not @tank.can_take(jar.grams) }
   claim keeps_set_health(old @herd.animals, @herd.animals)
 
   @now += 1

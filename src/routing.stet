@@ -5,7 +5,7 @@ import ./units { Grams }
 pub type Destination = tank | drain | bucket
 
 // Unusual milk is kept in a bucket for the farmer to look at, unless it may hold a medicine.
-pub table destination(was_held: Bool, is_unusual: Bool) -> Destination {
+pub table destination(is_held: Bool, is_unusual: Bool) -> Destination {
   true  | _     => :drain
   false | true  => :bucket
   false | false => :tank

@@ -1,4 +1,11 @@
 // The robot: it takes one cow at a time, and keeps the records of all of them.
+//
+// Its most important rule is that held milk goes down the drain. That has four terms:
+// - A cow is *on hold* from her HOLD until her UNHOLD.
+// - A milking is *under a hold* if she was on hold at any moment from her admission until its milk
+//   left the jar.
+// - *Held leftovers* are what such a milking's failed or timed-out cups left in her quarters.
+// - A milking is *held* if it's under a hold, or gave any held leftovers.
 import ./cluster { Cluster }
 import ./cow { Cow, Setting }
 import ./cup { Signal }
@@ -14,19 +21,10 @@ const release_seconds = 20
 
 const rinse_seconds = 3 * minute
 
-pub data Visit {
-  cow: CowId,
-  began_at: Time,
-  cluster: Cluster,
-  was_held: Bool,  // She has been on hold at some moment of this visit.
-}
+pub data Visit { cow: CowId, began_at: Time, cluster: Cluster, is_under_hold: Bool }
 
 // All the milk of a milking that has ended.
-pub data Jar {
-  cow: CowId,
-  grams: Grams,
-  was_held: Bool,  // She has been on hold at some moment since she was admitted.
-}
+pub data Jar { cow: CowId, grams: Grams, is_under_hold: Bool }
 
 pub type Phase =
   | idle
@@ -40,36 +38,36 @@ pub type Stall {
   pub readonly phase: Phase = :idle,
   pub readonly totals: Totals = Totals {},
 }
-  // **Holds.** A hold marks its cow's milk that's in the stall, whether she's being milked or it's
-  // waiting. Only `apply` can begin or end one.
-  claim if @phase.milk_owner() is some(id) and is_held(@cows, id) { @phase.is_marked() }
+  // **Holds.** If a cow is on hold, her milking is under a hold, whether she's being milked or her
+  // milk is waiting. Only `apply` can put her on hold, or take her off.
+  claim if @phase.milk_owner() is some(id) and is_on_hold(@cows, id) { @phase.is_under_hold() }
   claim every pub method except [apply] {
-    every id: CowId { is_held(@cows, id) == is_held(old @cows, id) }
+    every id: CowId { is_on_hold(@cows, id) == is_on_hold(old @cows, id) }
   }
 
-  // Marked milk stays marked until the rinse begins.
+  // A milking stays under a hold until the rinse begins.
   claim every pub method {
-    if (old @phase).is_marked() { @phase.is_marked() or @phase == :rinsing(180) }
+    if (old @phase).is_under_hold() { @phase.is_under_hold() or @phase == :rinsing(180) }
   }
 
-  // Nothing marks it but a hold on that cow.
+  // It only comes under one if its own cow is on hold.
   claim every pub method {
-    if (old @phase).milk_owner() is some(id) and @phase.is_marked() {
-      (old @phase).is_marked() or is_held(@cows, id)
+    if (old @phase).milk_owner() is some(id) and @phase.is_under_hold() {
+      (old @phase).is_under_hold() or is_on_hold(@cows, id)
     }
   }
 
-  // Held milk stays in a quarter whatever is set, even if the hold is lifted.
+  // Held leftovers stay in a quarter whatever is set, even if the hold is lifted.
   claim every pub method except [tick] {
     every id: CowId {
-      @cows.get(id)?.has_held_milk == (old @cows).get(id)?.has_held_milk
+      @cows.get(id)?.has_held_leftovers == (old @cows).get(id)?.has_held_leftovers
     }
   }
 
-  // The tank only gets milk that was never marked, and that needs no rinse.
+  // The tank only gets milk that was never under a hold, and that needs no rinse.
   claim every pub method {
     if @totals.tank != old @totals.tank {
-      (old @phase).milk_owner() is not none and not (old @phase).is_marked() and @phase is :idle
+      (old @phase).milk_owner() is not none and not (old @phase).is_under_hold() and @phase is :idle
     }
   }
 
@@ -87,7 +85,8 @@ pub type Stall {
   // **Visits.** Only the passing of time changes the cups, or ends a milking.
   claim every pub method except [tick] {
     if old @phase is :milking(visit) {
-      @phase is :milking(later) and identical(later, Visit { ..visit, was_held: later.was_held })
+      @phase is :milking(later)
+        and identical(later, Visit { ..visit, is_under_hold: later.is_under_hold })
     }
   }
 
@@ -135,8 +134,8 @@ pub spec fn Phase.milk_owner(self) -> CowId? {
   }
 }
 
-pub spec fn Phase.is_marked(self) -> Bool {
-  (self is :milking(visit) and visit.was_held) or (self is :stopped(jar) and jar.was_held)
+pub spec fn Phase.is_under_hold(self) -> Bool {
+  (self is :milking(visit) and visit.is_under_hold) or (self is :stopped(jar) and jar.is_under_hold)
 }
 
 // The milk that's really there.
@@ -160,7 +159,7 @@ spec fn min_portion_of(cows: Map<CowId, Cow>, id: CowId) -> Int {
   if cows.get(id) is some(cow) { cow.ration.min_portion } else { 0 }
 }
 
-pub spec fn is_held(cows: Map<CowId, Cow>, id: CowId) -> Bool {
+pub spec fn is_on_hold(cows: Map<CowId, Cow>, id: CowId) -> Bool {
   cows.get(id) is some(cow) and cow.is_on_hold
 }
 
@@ -168,8 +167,8 @@ pub fn Stall.new(take cows: Map<CowId, Cow>) -> Stall { Stall { cows } }
 
 pub fn Stall.apply(edit self, id: CowId, setting: Setting) {
   claim every other: CowId {
-    is_held(@cows, other)
-      == if other == id and setting is :hold(is_on) { is_on } else { is_held(old @cows, other) }
+    is_on_hold(@cows, other)
+      == if other == id and setting is :hold(is_on) { is_on } else { is_on_hold(old @cows, other) }
   }
 
   // A minimum portion is set for just that cow, and no other setting changes one.
@@ -196,8 +195,8 @@ pub fn Stall.apply(edit self, id: CowId, setting: Setting) {
   cow.apply(setting)
   if not cow.is_on_hold { return }
   match @phase {
-    :milking(visit) if visit.cow == id => @phase = :milking(Visit { ..visit, was_held: true })
-    :stopped(jar) if jar.cow == id => @phase = :stopped(Jar { ..jar, was_held: true })
+    :milking(visit) if visit.cow == id => @phase = :milking(Visit { ..visit, is_under_hold: true })
+    :stopped(jar) if jar.cow == id => @phase = :stopped(Jar { ..jar, is_under_hold: true })
     else => {}
   }
 }
@@ -210,10 +209,10 @@ pub fn Stall.greet(edit self, id: CowId, now: Time, edit events: List<Event>) {
   claim (@phase is :milking(visit) and visit.cow == id)
     == ((old @cows).get(id) is some(cow) and cow.standing(now).verdict().admits)
 
-  // Her visit starts now, with empty cups, and is only marked if she's on hold.
+  // Her visit starts now, with empty cups, and is only under a hold if she's on hold.
   claim if @phase is :milking(visit) {
     visit.began_at == now
-      and visit.was_held == is_held(@cows, id)
+      and visit.is_under_hold == is_on_hold(@cows, id)
       and visit.cluster.cups.all(cup => cup.samples.is_empty())
   }
 
@@ -261,7 +260,8 @@ pub fn Stall.greet(edit self, id: CowId, now: Time, edit events: List<Event>) {
 
   portion = cow.feed(now)
   events.push(:admitted(id, verdict, standing.expected_yield, portion))
-  @phase = :milking(Visit { cow: id, began_at: now, cluster: Cluster(), was_held: cow.is_on_hold })
+  @phase =
+    :milking(Visit { cow: id, began_at: now, cluster: Cluster(), is_under_hold: cow.is_on_hold })
 }
 
 // Takes in the second that ends at `now`. The signals only matter during a milking.
@@ -279,40 +279,46 @@ pub fn Stall.tick(
       and milking.cow == visit.cow
       and is_delivered(milking.destination, milking.yields.sum(), old @totals, @totals)
       and (milking.destination is some(:tank) | none)
-        == (not milking.was_held and milking.findings.all(finding => finding is none))
+        == (not milking.is_held and milking.findings.all(finding => finding is none))
       and match milking.destination {
         some(to) => @phase == if to is :tank { :idle } else { :rinsing(180) }
         none =>
           @phase is :stopped(jar) and jar.cow == visit.cow and jar.grams == milking.yields.sum()
       }
   } else if old @phase is :stopped(jar) and @phase != old @phase {
-    events.last() == :sent(jar.cow, jar.grams, if jar.was_held { :drain } else { :tank })
-      and is_delivered(if jar.was_held { :drain } else { :tank }, jar.grams, old @totals, @totals)
-      and @phase == if jar.was_held { :rinsing(180) } else { :idle }
+    events.last() == :sent(jar.cow, jar.grams, if jar.is_under_hold { :drain } else { :tank })
+      and is_delivered(
+        if jar.is_under_hold { :drain } else { :tank },
+        jar.grams,
+        old @totals,
+        @totals,
+      )
+      and @phase == if jar.is_under_hold { :rinsing(180) } else { :idle }
   } else {
     @totals == old @totals
   }
 
-  // A milking is held, and so drained, exactly when she was on hold during it or a quarter with
-  // held milk gave any.
+  // A milking is held, and so drained, exactly when it's under a hold or a quarter with held
+  // leftovers gave any milk.
   claim if old @phase is :milking(visit) and @phase is not :milking(_) {
     events.last() is some(:milked(milking))
       and (old @cows).get(visit.cow) is some(cow)
-      and milking.was_held
-        == (visit.was_held or any i in 0..4 { cow.has_held_milk[i] and milking.yields[i] > 0 })
-      and milking.was_held == (milking.destination is some(:drain))
+      and milking.is_held
+        == (visit.is_under_hold
+          or any i in 0..4 { cow.has_held_leftovers[i] and milking.yields[i] > 0 })
+      and milking.is_held == (milking.destination is some(:drain))
   }
 
-  // A quarter gets held milk when a milking under a hold leaves it unfinished, even if the hold
-  // only came while the milk was waiting. It keeps it until a cup on it is done.
+  // A quarter gets held leftovers when a milking under a hold leaves it unfinished, even if the
+  // hold only came while the milk was waiting. It keeps them until a cup on it is done.
   claim every id, before in old @cows {
     @cows.get(id) is some(after) and every i in 0..4 {
-      after.has_held_milk[i] == match old @phase {
+      after.has_held_leftovers[i] == match old @phase {
         :milking(visit) if visit.cow == id and @phase is not :milking(_) =>
           visit.cluster.after_sensing(signals).cups[i].state is not :done
-            and (visit.was_held or before.has_held_milk[i])
-        :stopped(jar) if jar.cow == id and jar.was_held => before.is_unfinished(i)
-        else => before.has_held_milk[i]
+            and (visit.is_under_hold or before.has_held_leftovers[i])
+        :stopped(jar) if jar.cow == id and jar.is_under_hold => before.is_unfinished(i)
+        else => before.has_held_leftovers[i]
       }
     }
   }
@@ -326,7 +332,7 @@ pub fn Stall.tick(
   }
 
   claim if old @phase is :stopped(jar) {
-    (@phase == old @phase) == (not jar.was_held and not (old tank).can_take(jar.grams))
+    (@phase == old @phase) == (not jar.is_under_hold and not (old tank).can_take(jar.grams))
   }
 
   // What the tank gains is one milking of the load that's being filled, under the cow who gave it.
@@ -429,45 +435,42 @@ pub fn Stall.tick(
 
       edit cow = @cows.get(visit.cow) else panic("only a cow of the herd is admitted")
       findings = cow.findings(visit.cluster)
-      has_held_milk = cow.gave_held_milk(visit.cluster)
+      is_held = visit.is_under_hold or cow.gave_held_leftovers(visit.cluster)
       cow.record_milking(visit.began_at, visit.cluster)
-      jar = Jar { cow: visit.cow, grams: visit.cluster.grams(), was_held: visit.was_held }
-      to = @send(jar, has_held_milk, findings.any(finding => finding is not none), edit tank)
-      events.push(:milked(report(visit, has_held_milk, findings, to, now)))
+      if visit.is_under_hold { cow.hold_leftovers() }
+
+      jar = Jar { cow: visit.cow, grams: visit.cluster.grams(), is_under_hold: visit.is_under_hold }
+      to = routing.destination(is_held, is_unusual: findings.any(finding => finding is not none))
+      is_sent = @send(jar, to, edit tank)
+      events.push(:milked(report(visit, is_held, findings, if is_sent { to } else { none }, now)))
     }
     :stopped(jar) => {
-      // Milk that was diverted as its milking ended never waits.
-      to = @send(jar, has_held_milk: false, is_unusual: false, edit tank) else return
-      events.push(:sent(jar.cow, jar.grams, to))
+      // Only milk for the tank waits, so nothing but a hold that has come since can divert it.
+      if jar.is_under_hold {
+        edit cow = @cows.get(jar.cow) else panic("only a cow of the herd is admitted")
+        cow.hold_leftovers()
+      }
+
+      to: Destination = if jar.is_under_hold { :drain } else { :tank }
+      if @send(jar, to, edit tank) { events.push(:sent(jar.cow, jar.grams, to)) }
     }
   }
 }
 
-// Empties the jar and returns where its milk went, or else stops the stall.
-fn Stall.send(
-  edit self,
-  jar: Jar,
-  has_held_milk: Bool,  // Some of it was left in her udder by an earlier milking under a hold.
-  is_unusual: Bool,
-  edit tank: Tank,
-) -> Destination? {
-  proved require jar.was_held or not is_held(@cows, jar.cow)
+// Empties the jar. If its milk is for the tank, and that can't take it, this stops the stall
+// instead and returns false.
+fn Stall.send(edit self, jar: Jar, to: Destination, edit tank: Tank) -> Bool {
+  proved require jar.is_under_hold or not is_on_hold(@cows, jar.cow)
+  proved require to is :drain or not jar.is_under_hold
 
-  // This is done here because a hold can come at any moment until the jar is emptied.
-  if jar.was_held {
-    edit cow = @cows.get(jar.cow) else panic("only a cow of the herd is admitted")
-    cow.hold_leftovers()
-  }
-
-  to = routing.destination(jar.was_held or has_held_milk, is_unusual)
   if to is :tank and not tank.fill(jar.cow, jar.grams) {
     @phase = :stopped(jar)
-    return none
+    return false
   }
 
   @totals.add(to, jar.grams)
   @phase = if to is :tank { :idle } else { :rinsing(rinse_seconds) }
-  to
+  true
 }
 
 spec fn is_delivered(to: Destination?, grams: Int, before: Totals, after: Totals) -> Bool {
@@ -513,7 +516,7 @@ fn sense(visit: Visit, signals: [Signal; 4], edit events: List<Event>) -> Cluste
 
 fn report(
   visit: Visit,
-  has_held_milk: Bool,
+  is_held: Bool,
   findings: [Finding?; 4],
   destination: Destination?,
   now: Time,
@@ -523,7 +526,7 @@ fn report(
     yields: map_quarters(visit.cluster.cups, cup => cup.grams),
     duration: now - visit.began_at,
     is_complete: visit.cluster.is_complete(),
-    was_held: visit.was_held or has_held_milk,
+    is_held,
     findings,
     destination,
   }

@@ -7,7 +7,7 @@ import ./commands
 import ./farm { Shared }
 import ./protocol { says }
 import ./queries
-import ./stall { is_held }
+import ./stall { is_on_hold }
 import ./units { CowId }
 
 const max_line_size = 256
@@ -46,7 +46,7 @@ fn respond(line: [u8], run_id: Str) -> Text {
   // A HOLD is only confirmed once it has been run on the farm, and has left her on hold.
   claim every id: CowId {
     if says(line, "HOLD", id) and succeeds {
-      any commands.run(farm, _) returned _ { is_held(farm.stall.cows, id) }
+      any commands.run(farm, _) returned _ { is_on_hold(farm.stall.cows, id) }
     }
   }
 
