@@ -11,7 +11,6 @@ import ./cow { Cow, Setting }
 import ./cup { Signal }
 import ./events { Account, Event, feed_in, milk_in, Milking }
 import ./feed { total_on }
-import ./quality { Finding }
 import ./routing { Destination, Totals }
 import ./tank { Tank }
 import ./units { CowId, Grams, map_quarters, minute, Quarter, Seconds, Time }
@@ -421,40 +420,85 @@ pub fn Stall.tick(
   match @phase {
     :idle => {}
     :releasing(left) => @phase = if left > 1 { :releasing(left - 1) } else { :idle }
-    :rinsing(left) if left > 1 => @phase = :rinsing(left - 1)
-    :rinsing(_) => {
-      events.push(:rinsed)
-      @phase = :idle
-    }
-    :milking(before) => {
-      visit = Visit { ..before, cluster: sense(before, signals, edit events) }
-      if not visit.cluster.has_ended() {
-        @phase = :milking(visit)
-        return
-      }
+    :milking(visit) => @milk(visit, signals, now, edit tank, edit events)
+    :stopped(jar) => @retry_jar(jar, edit tank, edit events)
+    :rinsing(left) => @rinse(left, edit events)
+  }
+}
 
-      edit cow = @cows.get(visit.cow) else panic("only a cow of the herd is admitted")
-      findings = cow.findings(visit.cluster)
-      is_held = visit.is_under_hold or cow.gave_held_leftovers(visit.cluster)
-      cow.record_milking(visit.began_at, visit.cluster)
-      if visit.is_under_hold { cow.hold_leftovers() }
+fn Stall.milk(
+  edit self,
+  before: Visit,
+  signals: [Signal; 4],
+  now: Time,
+  edit tank: Tank,
+  edit events: List<Event>,
+) {
+  proved require before.is_under_hold or not is_on_hold(@cows, before.cow)
 
-      jar = Jar { cow: visit.cow, grams: visit.cluster.grams(), is_under_hold: visit.is_under_hold }
-      to = routing.destination(is_held, is_unusual: findings.any(finding => finding is not none))
-      is_sent = @send(jar, to, edit tank)
-      events.push(:milked(report(visit, is_held, findings, if is_sent { to } else { none }, now)))
-    }
-    :stopped(jar) => {
-      // Only milk for the tank waits, so nothing but a hold that has come since can divert it.
-      if jar.is_under_hold {
-        edit cow = @cows.get(jar.cow) else panic("only a cow of the herd is admitted")
-        cow.hold_leftovers()
-      }
+  visit = Visit { ..before, cluster: sense(before, signals, edit events) }
+  if visit.cluster.has_ended() {
+    events.push(:milked(@end_milking(visit, now, edit tank)))
+  } else {
+    @phase = :milking(visit)
+  }
+}
 
-      to: Destination = if jar.is_under_hold { :drain } else { :tank }
-      if @send(jar, to, edit tank) { events.push(:sent(jar.cow, jar.grams, to)) }
+// Returns the cluster one second later, and reports what happened to its cups.
+fn sense(visit: Visit, signals: [Signal; 4], edit events: List<Event>) -> Cluster {
+  claim (old events).is_prefix_of(events) and every event in events[(old events).size..] {
+    event is :mishap(_, _, _, _) | :cup_ended(_, _, _, _)
+  }
+
+  var cluster = visit.cluster
+  for i, mishap in cluster.sense(signals) {
+    (quarter, cup) = (Quarter.all[i], cluster.cups[i])
+    if mishap is some(what) { events.push(:mishap(visit.cow, quarter, what, cup.attempts)) }
+    if cup.state.has_ended and not visit.cluster.cups[i].state.has_ended {
+      events.push(:cup_ended(visit.cow, quarter, cup.state, cup.grams))
     }
   }
+
+  cluster
+}
+
+// Brings her record up to date, routes her milk, and returns the report.
+fn Stall.end_milking(edit self, visit: Visit, now: Time, edit tank: Tank) -> Milking {
+  proved require visit.is_under_hold or not is_on_hold(@cows, visit.cow)
+
+  // The milk is judged by her record as it was before this milking.
+  edit cow = @cows.get(visit.cow) else panic("only a cow of the herd is admitted")
+  findings = cow.findings(visit.cluster)
+  is_held = visit.is_under_hold or cow.gave_held_leftovers(visit.cluster)
+
+  cow.record_milking(visit.began_at, visit.cluster)
+  if visit.is_under_hold { cow.hold_leftovers() }
+
+  jar = Jar { cow: visit.cow, grams: visit.cluster.grams(), is_under_hold: visit.is_under_hold }
+  to = routing.destination(is_held, is_unusual: findings.any(finding => finding is not none))
+  is_sent = @send(jar, to, edit tank)
+  Milking {
+    cow: visit.cow,
+    yields: map_quarters(visit.cluster.cups, cup => cup.grams),
+    duration: now - visit.began_at,
+    is_complete: visit.cluster.is_complete(),
+    is_held,
+    findings,
+    destination: if is_sent { to } else { none },
+  }
+}
+
+// Only milk for the tank waits, so nothing but a hold that has come since can divert it.
+fn Stall.retry_jar(edit self, jar: Jar, edit tank: Tank, edit events: List<Event>) {
+  proved require jar.is_under_hold or not is_on_hold(@cows, jar.cow)
+
+  if jar.is_under_hold {
+    edit cow = @cows.get(jar.cow) else panic("only a cow of the herd is admitted")
+    cow.hold_leftovers()
+  }
+
+  to: Destination = if jar.is_under_hold { :drain } else { :tank }
+  if @send(jar, to, edit tank) { events.push(:sent(jar.cow, jar.grams, to)) }
 }
 
 // Empties the jar. If its milk is for the tank, and that can't take it, this stops the stall
@@ -471,6 +515,15 @@ fn Stall.send(edit self, jar: Jar, to: Destination, edit tank: Tank) -> Bool {
   @totals.add(to, jar.grams)
   @phase = if to is :tank { :idle } else { :rinsing(rinse_seconds) }
   true
+}
+
+fn Stall.rinse(edit self, seconds_left: Seconds, edit events: List<Event>) {
+  if seconds_left > 1 {
+    @phase = :rinsing(seconds_left - 1)
+  } else {
+    events.push(:rinsed)
+    @phase = :idle
+  }
 }
 
 spec fn is_delivered(to: Destination?, grams: Int, before: Totals, after: Totals) -> Bool {
@@ -494,40 +547,4 @@ spec fn is_recorded(milking: Milking, began_at: Time, before: Cow, after: Cow) -
         forecast.left_behind is none,
       )
     }
-}
-
-// Returns the cluster one second later, and reports what happened to its cups.
-fn sense(visit: Visit, signals: [Signal; 4], edit events: List<Event>) -> Cluster {
-  claim (old events).is_prefix_of(events) and every event in events[(old events).size..] {
-    event is :mishap(_, _, _, _) | :cup_ended(_, _, _, _)
-  }
-
-  var cluster = visit.cluster
-  for i, mishap in cluster.sense(signals) {
-    (quarter, cup) = (Quarter.all[i], cluster.cups[i])
-    if mishap is some(what) { events.push(:mishap(visit.cow, quarter, what, cup.attempts)) }
-    if cup.state.has_ended and not visit.cluster.cups[i].state.has_ended {
-      events.push(:cup_ended(visit.cow, quarter, cup.state, cup.grams))
-    }
-  }
-
-  cluster
-}
-
-fn report(
-  visit: Visit,
-  is_held: Bool,
-  findings: [Finding?; 4],
-  destination: Destination?,
-  now: Time,
-) -> Milking {
-  Milking {
-    cow: visit.cow,
-    yields: map_quarters(visit.cluster.cups, cup => cup.grams),
-    duration: now - visit.began_at,
-    is_complete: visit.cluster.is_complete(),
-    is_held,
-    findings,
-    destination,
-  }
 }
