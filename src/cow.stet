@@ -103,6 +103,8 @@ pub fn Cow.findings(self, cluster: Cluster) -> [Finding?; 4] {
 
 // Whether a milking that hasn't been recorded yet took any milk from a quarter with held leftovers.
 pub fn Cow.gave_held_leftovers(self, cluster: Cluster) -> Bool {
+  claim result == any i in 0..4 { @has_held_leftovers[i] and cluster.cups[i].grams > 0 }
+
   for i, cup in cluster.cups {
     if @has_held_leftovers[i] and cup.grams > 0 { return true }
   }

@@ -15,6 +15,8 @@ import ./routing { Destination, Totals }
 import ./tank { Tank }
 import ./units { CowId, Grams, map_quarters, minute, Quarter, Seconds, Time }
 
+part stall_spec
+
 // How long a released cow takes to walk through.
 const release_seconds = 20
 
@@ -123,44 +125,6 @@ pub type Stall {
   claim every pub method except [apply] {
     every id: CowId { min_portion_of(@cows, id) == min_portion_of(old @cows, id) }
   }
-
-// The cow whose milk is in the stall.
-pub spec fn Phase.milk_owner(self) -> CowId? {
-  match self {
-    :milking(visit) => visit.cow
-    :stopped(jar) => jar.cow
-    else => none
-  }
-}
-
-pub spec fn Phase.is_under_hold(self) -> Bool {
-  (self is :milking(visit) and visit.is_under_hold) or (self is :stopped(jar) and jar.is_under_hold)
-}
-
-// The milk that's really there.
-pub spec fn milk_at(stall: Stall, tank: Tank, account: Account) -> Int {
-  match account {
-    :total(to) => stall.totals.at(to)
-    :jar(id) => if stall.phase is :stopped(jar) and jar.cow == id { jar.grams } else { 0 }
-    :loads(id) => tank.milk_from(id)
-  }
-}
-
-pub spec fn eaten_on(cows: Map<CowId, Cow>, id: CowId, date: Int) -> Int {
-  if cows.get(id) is some(cow) { total_on(cow.ration.meals, date) } else { 0 }
-}
-
-spec fn allowance_of(cows: Map<CowId, Cow>, id: CowId) -> Int {
-  if cows.get(id) is some(cow) { cow.ration.allowance } else { 0 }
-}
-
-spec fn min_portion_of(cows: Map<CowId, Cow>, id: CowId) -> Int {
-  if cows.get(id) is some(cow) { cow.ration.min_portion } else { 0 }
-}
-
-pub spec fn is_on_hold(cows: Map<CowId, Cow>, id: CowId) -> Bool {
-  cows.get(id) is some(cow) and cow.is_on_hold
-}
 
 pub fn Stall.new(take cows: Map<CowId, Cow>) -> Stall { Stall { cows } }
 
@@ -271,68 +235,51 @@ pub fn Stall.tick(
   edit tank: Tank,
   edit events: List<Event>,
 ) {
-  // Milk is only sent when a milking ends or from the jar, and then exactly as its report says.
-  // It's bound for the tank unless it's reported as held or the report has a finding.
-  claim if old @phase is :milking(visit) and @phase is not :milking(_) {
-    events.last() is some(:milked(milking))
-      and milking.cow == visit.cow
-      and is_delivered(milking.destination, milking.yields.sum(), old @totals, @totals)
-      and (milking.destination is some(:tank) | none)
-        == (not milking.is_held and milking.findings.all(finding => finding is none))
-      and match milking.destination {
-        some(to) => @phase == if to is :tank { :idle } else { :rinsing(180) }
-        none =>
-          @phase is :stopped(jar) and jar.cow == visit.cow and jar.grams == milking.yields.sum()
-      }
-  } else if old @phase is :stopped(jar) and @phase != old @phase {
-    events.last() == :sent(jar.cow, jar.grams, if jar.is_under_hold { :drain } else { :tank })
-      and is_delivered(
-        if jar.is_under_hold { :drain } else { :tank },
-        jar.grams,
-        old @totals,
-        @totals,
-      )
-      and @phase == if jar.is_under_hold { :rinsing(180) } else { :idle }
-  } else {
-    @totals == old @totals
-  }
-
-  // A milking is held, and so drained, exactly when it's under a hold or a quarter with held
-  // leftovers gave any milk.
-  claim if old @phase is :milking(visit) and @phase is not :milking(_) {
-    events.last() is some(:milked(milking))
-      and (old @cows).get(visit.cow) is some(cow)
-      and milking.is_held
-        == (visit.is_under_hold
-          or any i in 0..4 { cow.has_held_leftovers[i] and milking.yields[i] > 0 })
-      and milking.is_held == (milking.destination is some(:drain))
-  }
-
-  // A quarter gets held leftovers when a milking under a hold leaves it unfinished, even if the
-  // hold only came while the milk was waiting. It keeps them until a cup on it is done.
-  claim every id, before in old @cows {
-    @cows.get(id) is some(after) and every i in 0..4 {
-      after.has_held_leftovers[i] == match old @phase {
-        :milking(visit) if visit.cow == id and @phase is not :milking(_) =>
-          visit.cluster.after_sensing(signals).cups[i].state is not :done
-            and (visit.is_under_hold or before.has_held_leftovers[i])
-        :stopped(jar) if jar.cow == id and jar.is_under_hold => before.is_unfinished(i)
-        else => before.has_held_leftovers[i]
-      }
+  // **Cups.** A milking goes on until its last cup is off.
+  claim if old @phase is :milking(visit) {
+    if visit.has_cup_left_after(signals) {
+      @phase is :milking(later) and later.follows(visit, signals)
+    } else {
+      @phase is not :milking(_)
     }
   }
 
-  // Milk waits exactly when it's bound for the tank and the tank can't take it.
-  claim if old @phase is :milking(_)
-      and events.last() is some(:milked(milking))
-      and @phase is not :milking(_) {
-    milking.destination is some(:drain | :bucket)
-      or (milking.destination is none) == not (old tank).can_take(milking.yields.sum())
+  // **The end of a milking.** Its report is true to her cups, her hold and the tank. Her milk goes
+  // where the report says, and her record takes it in.
+  claim if ended_visit(old @phase, @phase) is some(visit) {
+    events.last() is some(:milked(milking))
+      and (old @cows).get(visit.cow) is some(before)
+      and @cows.get(visit.cow) is some(after)
+      and reports_cups(milking, visit, signals, before)
+      and reports_hold(milking, visit, before)
+      and is_routed(milking, old tank)
+      and is_delivered(milking.cow, milking.yields.sum(), milking.destination, old self, self)
+      and records_report(milking, visit.began_at, before, after)
+      and records_unfinished_cups(visit.cluster.after_sensing(signals), before, after)
   }
 
+  // **The jar.** Its milk is drained if it's under a hold, and otherwise waits until the tank can
+  // take it.
   claim if old @phase is :stopped(jar) {
-    (@phase == old @phase) == (not jar.is_under_hold and not (old tank).can_take(jar.grams))
+    to: Destination = if jar.is_under_hold { :drain } else { :tank }
+    if jar.is_under_hold or (old tank).can_take(jar.grams) {
+      events.last() == :sent(jar.cow, jar.grams, to)
+        and is_delivered(jar.cow, jar.grams, to, old self, self)
+    } else {
+      @phase == old @phase
+    }
   }
+
+  // **Held leftovers** come and go by their rule, in every quarter of every cow.
+  claim every id, before in old @cows {
+    @cows.get(id) is some(after) and every i in 0..4 {
+      after.has_held_leftovers[i] == holds_leftovers(id, before, i, old @phase, @phase, signals)
+    }
+  }
+
+  // **Destinations.** They only gain milk as it leaves the stall.
+  claim @totals == old @totals
+    or ((old @phase).milk_owner() is not none and @phase.milk_owner() is none)
 
   // What the tank gains is one milking of the load that's being filled, under the cow who gave it.
   claim if @totals.tank == old @totals.tank {
@@ -342,60 +289,12 @@ pub fn Stall.tick(
       and tank.load.follows((old tank).load, id, @totals.tank - old @totals.tank)
   }
 
-  // Each cup takes in its own signal. The report has what all of a cup's samples come to.
-  claim if old @phase is :milking(visit) {
-    if @phase is :milking(later) {
-      later.cow == visit.cow and later.began_at == visit.began_at and every i in 0..4 {
-        later.cluster.cups[i].samples == visit.cluster.cups[i].samples_after(signals[i])
-      }
-    } else {
-      events.last() is some(:milked(milking))
-        and (old @cows).get(visit.cow) is some(cow)
-        and every i in 0..4 {
-          samples = visit.cluster.cups[i].samples_after(signals[i])
-          milking.yields[i] == samples.sum(sample => sample.grams)
-            and cow.baselines[i].is_right(milking.findings[i], samples)
-        }
-    }
+  // **Rinsing** counts down by one second, and then the stall is free.
+  claim if old @phase is :rinsing(left) {
+    @phase == if left > 1 { :rinsing(left - 1) } else { :idle }
   }
 
-  // A milking goes on until its last cup is off, and is complete exactly when all four are done.
-  claim if old @phase is :milking(visit) {
-    cluster = visit.cluster.after_sensing(signals)
-    if cluster.cups.any(cup => cup.state is :waiting | :attaching | :on) {
-      @phase is :milking(later) and identical(later.cluster, cluster)
-    } else {
-      @phase is not :milking(_)
-        and events.last() is some(:milked(milking))
-        and milking.is_complete == cluster.cups.all(cup => cup.state is :done)
-    }
-  }
-
-  // Her record takes in the milking that's reported, as of the moment that she came in.
-  claim if old @phase is :milking(visit) and @phase is not :milking(_) {
-    events.last() is some(:milked(milking))
-      and (old @cows).get(visit.cow) is some(before)
-      and @cows.get(visit.cow) is some(after)
-      and is_recorded(milking, visit.began_at, before, after)
-  }
-
-  // A quarter is unfinished exactly when its cup failed or timed out.
-  claim if old @phase is :milking(visit) and @phase is not :milking(_) {
-    @cows.get(visit.cow) is some(after)
-      and every i, cup in visit.cluster.after_sensing(signals).cups {
-        after.is_unfinished(i) == (cup.state is not :done)
-      }
-  }
-
-  // A cup that failed or timed out never changes its quarter's daily rate.
-  claim if old @phase is :milking(visit) and (old @cows).get(visit.cow) is some(before) {
-    @cows.get(visit.cow) is some(after)
-      and every i, cup in visit.cluster.after_sensing(signals).cups {
-        cup.state is :done or after.forecasts[i].daily_yield == before.forecasts[i].daily_yield
-      }
-  }
-
-  // No other event reports any milk, and none reports feed.
+  // **Events.** They report just the milk that has moved, and no feed.
   claim every account: Account {
     milk_in(events, account) - milk_in(old events, account)
       == milk_at(self, tank, account) - milk_at(old self, old tank, account)
@@ -403,18 +302,13 @@ pub fn Stall.tick(
 
   claim every id: CowId { feed_in(events, id) == feed_in(old events, id) }
 
-  // It reports nobody at the gate, no tanker, and no diverted milk without starting a rinse.
+  // They report nobody at the gate, no tanker, and no diverted milk without starting a rinse.
   claim (old events).is_prefix_of(events) and every event in events[(old events).size..] {
     not event.is_passage()
       and event is not :collected(_, _)
       and if event.is_diversion() {
         old @phase is :milking(_) | :stopped(_) and @phase is :rinsing(180)
       }
-  }
-
-  // A rinse counts down by one second, and then the stall is free.
-  claim if old @phase is :rinsing(left) {
-    @phase == if left > 1 { :rinsing(left - 1) } else { :idle }
   }
 
   match @phase {
@@ -446,6 +340,8 @@ fn Stall.milk(
 
 // Returns the cluster one second later, and reports what happened to its cups.
 fn sense(visit: Visit, signals: [Signal; 4], edit events: List<Event>) -> Cluster {
+  claim every account: Account { milk_in(events, account) == milk_in(old events, account) }
+  claim every id: CowId { feed_in(events, id) == feed_in(old events, id) }
   claim (old events).is_prefix_of(events) and every event in events[(old events).size..] {
     event is :mishap(_, _, _, _) | :cup_ended(_, _, _, _)
   }
@@ -524,27 +420,4 @@ fn Stall.rinse(edit self, seconds_left: Seconds, edit events: List<Event>) {
     events.push(:rinsed)
     @phase = :idle
   }
-}
-
-spec fn is_delivered(to: Destination?, grams: Int, before: Totals, after: Totals) -> Bool {
-  after.tank == before.tank + (if to is some(:tank) { grams } else { 0 })
-    and after.drain == before.drain + (if to is some(:drain) { grams } else { 0 })
-    and after.bucket == before.bucket + (if to is some(:bucket) { grams } else { 0 })
-}
-
-spec fn is_recorded(milking: Milking, began_at: Time, before: Cow, after: Cow) -> Bool {
-  after.is_incomplete == not milking.is_complete
-    and after.emptied_at == (if milking.is_complete { began_at } else { before.emptied_at })
-    and (every i, finding in milking.findings {
-      finding is none or after.baselines[i] == before.baselines[i]
-    })
-    and milking.is_complete == after.forecasts.all(forecast => forecast.left_behind is none)
-    and every i, forecast in after.forecasts {
-      forecast.follows(
-        before.forecasts[i],
-        began_at,
-        milking.yields[i],
-        forecast.left_behind is none,
-      )
-    }
 }
