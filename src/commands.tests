@@ -1,4 +1,6 @@
-import ./helpers { events_after, field, number, send, send_all }
+import ./helpers {
+  event_at, events_after, events_named, field, number, pass_days, send, send_all, set_udder_health,
+}
 
 test "a rejected request is told why, and changes nothing" {
   var farm = Farm(3, 1)
@@ -216,10 +218,6 @@ test "an awkward teat is never milked" {
   }
 }
 
-fn events_named(edit farm: Farm, name: Str) -> List<Text> {
-  events_after(edit farm, 0).filter(line => field(line, "event") == name)
-}
-
 // In so large a herd the cows come in full, and some kick late in a long milking.
 test "no milking outlasts a cup's fifteen minutes, twelve attempts and two kicks" {
   var farm = Farm(300, 1)
@@ -357,14 +355,6 @@ test "a cow who is fetched all day long gets no more than her allowance" {
   for _ in 0..1_439 { send_all(edit farm, ["FETCH 1", "ADVANCE 60"]) }
   admissions = events_named(edit farm, "admitted")
   expect admissions.size > 300 and admissions.sum(line => number(line, "feed")) == 6_000
-}
-
-fn pass_days(edit farm: Farm, days: Int) {
-  for _ in 0..days { send_all(edit farm, ["ADVANCE 86400"]) }
-}
-
-fn set_udder_health(edit farm: Farm, health: Str) {
-  for teat in ["lf", "rf", "lr", "rr"] { send_all(edit farm, ["HEALTH 1 {teat} {health}"]) }
 }
 
 // One cow, who has just been cured of a week's mastitis.
@@ -534,20 +524,15 @@ test "one cow's minimum changes nothing in a run but her own feed" {
 fn farm_after_failed_cup() -> Farm {
   var farm = Farm(1, 1)
   send_all(edit farm, ["HOLD 1", "HEALTH 1 lr awkward", "ADVANCE 15100", "UNHOLD 1"])
-  report = milking_at(edit farm, 15_056)
+  report = event_at(edit farm, 15_056, "milked")
   expect number(report, "yield") == 8_644 and field(report, "to") == "drain"
   farm
-}
-
-fn milking_at(edit farm: Farm, time: Int) -> Text {
-  events_named(edit farm, "milked").first_where(line => number(line, "time") == time)
-    else panic("no milking ended at {time}")
 }
 
 test "milk that a failed cup left during a hold is drained, and her next milking isn't" {
   var farm = farm_after_failed_cup()
   send_all(edit farm, ["HEALTH 1 lr healthy", "FETCH 1", "ADVANCE 800"])
-  report = milking_at(edit farm, 15_550)
+  report = event_at(edit farm, 15_550, "milked")
   expect number(report, "yield") == 3_822 and number(report, "lr") == 3_655
   expect report.ends_with(" complete=yes hold=yes unusual=no to=drain")
   expect events_named(edit farm, "rinsed").map(line => number(line, "time")) == [15_236, 15_730]
@@ -555,19 +540,19 @@ test "milk that a failed cup left during a hold is drained, and her next milking
   expect field(send(edit farm, "COW 1"), "hold") == "no"
 
   send_all(edit farm, ["ADVANCE 30000"])
-  next = milking_at(edit farm, 43_938)
+  next = event_at(edit farm, 43_938, "milked")
   expect number(next, "yield") == 11_384 and next.ends_with(" hold=no unusual=no to=tank")
 }
 
 test "a quarter that gives nothing keeps its held milk, and doesn't waste the other three" {
   var farm = farm_after_failed_cup()
   send_all(edit farm, ["FETCH 1", "ADVANCE 800"])
-  report = milking_at(edit farm, 15_341)
+  report = event_at(edit farm, 15_341, "milked")
   expect number(report, "yield") == 167 and number(report, "lr") == 0
   expect report.ends_with(" hold=no unusual=no to=tank")
 
   send_all(edit farm, ["HEALTH 1 lr healthy", "FETCH 1", "ADVANCE 800"])
-  next = milking_at(edit farm, 16_219)
+  next = event_at(edit farm, 16_219, "milked")
   expect number(next, "yield") == 3_939 and next.ends_with(" hold=yes unusual=no to=drain")
   expect send(edit farm, "STATUS").contains(" tank=167 drain=12583 ")
 }
@@ -575,12 +560,12 @@ test "a quarter that gives nothing keeps its held milk, and doesn't waste the ot
 test "a milking that's only drained for one quarter's held milk leaves none in another" {
   var farm = farm_after_failed_cup()
   send_all(edit farm, ["HEALTH 1 lr healthy", "HEALTH 1 lf awkward", "FETCH 1", "ADVANCE 800"])
-  report = milking_at(edit farm, 15_570)
+  report = event_at(edit farm, 15_570, "milked")
   expect number(report, "yield") == 3_774 and number(report, "lf") == 0
   expect report.ends_with(" hold=yes unusual=no to=drain")
 
   send_all(edit farm, ["HEALTH 1 lf healthy", "FETCH 1", "ADVANCE 800"])
-  next = milking_at(edit farm, 15_980)
+  next = event_at(edit farm, 15_980, "milked")
   expect number(next, "yield") == 342 and number(next, "lf") == 107
   expect next.ends_with(" hold=no unusual=no to=tank")
 }
@@ -594,7 +579,7 @@ test "a hold on milk that's waiting in the jar also holds what that milking left
   send_all(edit farm, ["HEALTH 1 lr healthy", "FETCH 1", "ADVANCE 800"])
   expect events_named(edit farm, "sent")[0]
     .ends_with(" time=15401 event=sent cow=1 yield=125 to=drain")
-  report = milking_at(edit farm, 15_887)
+  report = event_at(edit farm, 15_887, "milked")
   expect number(report, "yield") == 3_828 and report.ends_with(" hold=yes unusual=no to=drain")
   expect send(edit farm, "STATUS").ends_with(" tank=8644 drain=3953 bucket=0 state=idle")
 }
@@ -607,7 +592,7 @@ test "milk that timed-out cups left during a hold is drained" {
   expect timeouts.map(line => field(line, "teat")) == ["lr", "rr"]
 
   send_all(edit farm, ["UNHOLD 1", "FETCH 1", "ADVANCE 800"])
-  report = milking_at(edit farm, 87_614)
+  report = event_at(edit farm, 87_614, "milked")
   expect number(report, "yield") == 578 and report.ends_with(" hold=yes unusual=no to=drain")
   expect send(edit farm, "STATUS").contains(" tank=0 drain=43417 ")
 }
@@ -624,7 +609,7 @@ test "a block doesn't stop a milking, and a hold doesn't recall milk that has be
   send_all(edit farm, ["ADVANCE 14800"])
   expect field(send(edit farm, "STATUS"), "state") == "milking"
   send_all(edit farm, ["BLOCK 1", "FETCH 1", "ADVANCE 300"])
-  report = milking_at(edit farm, 15_046)
+  report = event_at(edit farm, 15_046, "milked")
   expect number(report, "yield") == 12_229
   expect report.ends_with(" complete=yes hold=no unusual=no to=tank")
   expect events_named(edit farm, "released")
@@ -638,12 +623,12 @@ test "a block doesn't stop a milking, and a hold doesn't recall milk that has be
 test "unusual milk is drained if it has held leftovers in it, and then goes to the bucket" {
   var farm = farm_after_failed_cup()
   send_all(edit farm, ["HEALTH 1 lr bleeding", "FETCH 1", "ADVANCE 800"])
-  report = milking_at(edit farm, 15_550)
+  report = event_at(edit farm, 15_550, "milked")
   expect number(report, "yield") == 3_822
   expect report.ends_with(" hold=yes unusual=lr:blood to=drain")
 
   send_all(edit farm, ["ADVANCE 30000"])
-  next = milking_at(edit farm, 38_823)
+  next = event_at(edit farm, 38_823, "milked")
   expect number(next, "yield") == 10_224 and next.ends_with(" hold=no unusual=lr:blood to=bucket")
   expect send(edit farm, "STATUS").contains(" tank=0 drain=12466 bucket=10224 ")
 }
@@ -655,7 +640,7 @@ test "a hold that comes during the rinse is too late for that milking and for wh
 
   send_all(edit farm, ["HOLD 1", "ADVANCE 1", "UNHOLD 1"])
   send_all(edit farm, ["HEALTH 1 lr healthy", "HEALTH 1 lf healthy", "FETCH 1", "ADVANCE 800"])
-  report = milking_at(edit farm, 15_560)
+  report = event_at(edit farm, 15_560, "milked")
   expect number(report, "yield") == 3_818 and number(report, "lr") == 3_654
   expect report.ends_with(" hold=no unusual=no to=tank")
 }

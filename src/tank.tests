@@ -1,6 +1,8 @@
 // These tests use the tank as a client does, on a whole farm.
 import ./farm { Farm }
-import ./helpers { events_after, field, number, send, send_all }
+import ./helpers {
+  event_at, events_after, events_named, field, names_at, number, send, send_all, set_udder_health,
+}
 
 test "LOAD lists the cows whose milk is in the tank, lowest number first" {
   var farm = Farm(50, 1)
@@ -41,16 +43,12 @@ fn cows_in_load(edit farm: Farm, load: Int) -> List<Int> {
   send(edit farm, "LOAD {load}").lines()[1..].map(line => number(line, "cow"))
 }
 
-fn event_at(edit farm: Farm, time: Int, name: Str) -> Text {
-  events_after(edit farm, 0).first_where(line => line.contains(" time={time} event={name}"))
-    else panic("no {name} at {time}")
-}
-
 test "milk that fits exactly goes in, and milk that doesn't stops the stall until there's room" {
   var farm = stopped_farm()
   exact = event_at(edit farm, 5_499, "milked")
   expect exact.contains(" cow=24 yield=16451 ") and exact.ends_with(" to=tank")
-  expect event_at(edit farm, 5_970, "milked cow=49").ends_with(" hold=no unusual=no to=jar")
+  waiting = event_at(edit farm, 5_970, "milked")
+  expect number(waiting, "cow") == 49 and waiting.ends_with(" hold=no unusual=no to=jar")
   expect send(edit farm, "STATUS")
     == "OK time=7000 last_event=61 queue=9 tank=65227 drain=0 bucket=0"
       + " state=stopped cow=49 jar=13764"
@@ -121,12 +119,6 @@ fn collected_at(time: Int) -> Farm {
   farm
 }
 
-fn names_at(edit farm: Farm, time: Int) -> List<Text> {
-  events_after(edit farm, 0)
-    .filter(line => number(line, "time") == time)
-    .map(line => field(line, "event"))
-}
-
 test "a cow is milked during a wash, and her milk goes in if it ends in the wash's last second" {
   var farm = collected_at(37_577)
   send_all(edit farm, ["ADVANCE 1801"])
@@ -165,20 +157,20 @@ test "milk for the drain or the bucket doesn't wait for a wash" {
   milked = event_at(edit farm, 39_377, "milked")
   expect number(milked, "yield") == 9_775 and field(milked, "to") == to
   expect names_at(edit farm, 39_557) == ["rinsed"] and names_at(edit farm, 40_800) == ["washed"]
-  expect not events_after(edit farm, 0).any(line => field(line, "event") == "sent")
+  expect events_named(edit farm, "sent").is_empty()
   expect send(edit farm, "LOAD 2") == "OK 0"
 }
 
 test "a milking of 0 grams doesn't wait for a wash, and isn't in the load" {
   var farm = collected_at(39_000)
-  for teat in ["lf", "rf", "lr", "rr"] { send_all(edit farm, ["HEALTH 1 {teat} awkward"]) }
+  set_udder_health(edit farm, "awkward")
   send_all(edit farm, ["ADVANCE 190"])
   milked = event_at(edit farm, 39_190, "milked")
   expect number(milked, "yield") == 0 and field(milked, "to") == "tank"
   expect field(send(edit farm, "STATUS"), "state") == "idle"
 
   send_all(edit farm, ["ADVANCE 1610"])
-  expect not events_after(edit farm, 0).any(line => field(line, "event") == "sent")
+  expect events_named(edit farm, "sent").is_empty()
   expect send(edit farm, "LOAD 2") == "OK 0"
 }
 
