@@ -4,6 +4,7 @@ import ./helpers {
 
 test "a rejected request is told why, and changes nothing" {
   var farm = Farm(3, 1)
+  send_all(edit farm, ["PORTION 3 4000"])  // So that a rejection that clears it would show.
   before = send(edit farm, "HERD")
   for (line, rejection) in [
     ("", "unknown"),
@@ -17,6 +18,12 @@ test "a rejected request is told why, and changes nothing" {
     ("PERMIT 1 -1 0 10", "bad"),
     ("PERMIT 1 11 0 10", "bad"),
     ("FEED 1 100001", "bad"),
+    ("PORTION 3", "args"),
+    ("PORTION 3 500 1", "args"),
+    ("PORTION 3 4001", "bad"),
+    ("PORTION 3 -1", "bad"),
+    ("PORTION 3 x", "bad"),
+    ("PORTION 4 500", "missing"),
     ("HEALTH 1 fifth healthy", "bad"),
     ("HEALTH 1 lf sad", "bad"),
     ("HEALTH 4 lf healthy", "missing"),
@@ -341,12 +348,24 @@ test "a seed and the same fetches give the same run, however the time is cut up"
   expect events_after(edit in_steps, 0) == events_after(edit at_once, 0)
 }
 
-test "a day with no FETCH ends as it always has for its seed" {
+// Users keep runs by their seeds. This test and the next fail if a change shifts what a seed does.
+test "a herd that's left alone for a day ends with the status that's recorded for its seed" {
   var farm = Farm(50, 1)
   send_all(edit farm, ["ADVANCE 86400"])
   expect send(edit farm, "STATUS")
     == "OK time=86400 last_event=1147 queue=0 tank=1536683 drain=0 bucket=16185"
       + " state=milking cow=1 lf=on:1207 rf=on:943 lr=on:926 rr=on:727"
+}
+
+test "a herd that's left alone for a month ends with the totals that are recorded for its seed" {
+  var farm = Farm(50, 1)
+  pass_days(edit farm, 30)
+  expect send(edit farm, "STATUS")
+    == "OK time=2592000 last_event=35284 queue=0 tank=45479359 drain=0 bucket=1217994 state=idle"
+
+  expect send(edit farm, "TANK") == "OK load=1 level=45479359 capacity=0 state=ready"
+  shares = send(edit farm, "LOAD 1").lines()[1..].map(line => number(line, "yield"))
+  expect shares.size == 50 and shares.sum() == 45_479_359
 }
 
 test "a cow who is fetched all day long gets no more than her allowance" {
@@ -400,17 +419,6 @@ test "a sick cow who is milked once a day is expected to give less" {
   expect admissions.last() == (1_693_384, 24_610)
 }
 
-test "a month in which no cow waits a day ends as it always has for its seed" {
-  var farm = Farm(50, 1)
-  pass_days(edit farm, 30)
-  expect send(edit farm, "STATUS")
-    == "OK time=2592000 last_event=35284 queue=0 tank=45479359 drain=0 bucket=1217994 state=idle"
-
-  expect send(edit farm, "TANK") == "OK load=1 level=45479359 capacity=0 state=ready"
-  shares = send(edit farm, "LOAD 1").lines()[1..].map(line => number(line, "yield"))
-  expect shares.size == 50 and shares.sum() == 45_479_359
-}
-
 test "PORTION sets one cow's minimum, which is the last field of her line" {
   var farm = Farm(50, 1)
   expect send(edit farm, "COW 7").ends_with(" overdue_after=43200 min_portion=0")
@@ -421,19 +429,6 @@ test "PORTION sets one cow's minimum, which is the last field of her line" {
   for line in herd.lines()[1..] {
     expect line.ends_with(" min_portion={if number(line, "cow") == 7 { 4_000 } else { 0 }}")
   }
-
-  for (line, rejection) in [
-    ("PORTION 7 4001", "bad"),
-    ("PORTION 7 -1", "bad"),
-    ("PORTION 7 x", "bad"),
-    ("PORTION 51 500", "missing"),
-    ("PORTION 7", "args"),
-    ("PORTION 7 500 1", "args"),
-  ] {
-    expect send(edit farm, line) == "ERR {rejection}"
-  }
-
-  expect send(edit farm, "HERD") == herd
 }
 
 // Returns the time and the feed of each admission after a time.
