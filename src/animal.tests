@@ -1,6 +1,8 @@
 import ./cluster { Cluster }
 import ./farm { Farm }
-import ./helpers { send, send_all }
+import ./helpers {
+  events_after, events_named, field, number, pass_days, send, send_all, set_udder_health,
+}
 import ./units { CowId }
 
 fn calm_animal(edit rng: Rng) -> Animal {
@@ -67,6 +69,8 @@ test "troubles come and go by themselves" {
   expect Health.all.all(health => seen.has(health))
   expect seen.count(health => health is :healthy) > 8_700
 }
+
+// **The tracer**
 
 // Follows a medicine through a farm's only cow. It goes by the milk that's really in her udder, and
 // not by how the robot says that its cups ended.
@@ -140,4 +144,113 @@ test "milk that a milking under a hold left in her udder never reaches the tank"
   }
 
   expect tracer.traced >= 5
+}
+
+// **Health, as a client sets it on a whole farm**
+
+// Runs the farm until the next milking has ended, and returns its report.
+fn next_milking(edit farm: Farm) -> Text {
+  seen = farm.journal.last_id
+  while farm.stall.phase is not :milking(_) { farm.advance(1) }
+  while farm.stall.phase is :milking(_) { farm.advance(1) }
+  events_after(edit farm, seen).last_where(line => field(line, "event") == "milked")
+    else panic("the milking wasn't reported")
+}
+
+test "a quarter's trouble diverts every milking that has any of its milk, until it's cured" {
+  (health, finding) = each(("mastitis", "conductivity"), ("bleeding", "blood"))
+  var farm = Farm(1, 1)
+  send_all(edit farm, ["HEALTH 1 lr {health}"])
+  for _ in 0..12 {
+    report = next_milking(edit farm)
+    expect report.ends_with(" unusual=lr:{finding} to=bucket") == (number(report, "lr") > 0)
+  }
+
+  expect farm.stall.totals.bucket > 50_000
+  send_all(edit farm, ["HEALTH 1 lr healthy"])
+  cured = next_milking(edit farm)
+  expect number(cured, "lr") > 0 and cured.ends_with(" hold=no unusual=no to=tank")
+}
+
+// A trouble only comes by chance as she's admitted, so those that are set after that are all she
+// has.
+test "each mix of troubles in her four quarters is reported exactly, one milking after another" {
+  var farm = Farm(1, each(1, 2))
+  send_all(edit farm, ["PERMIT 1 0 0 0"])
+  teats = ["lf", "rf", "lr", "rr"]
+  for mix in 0..256 {
+    healths =
+      List.filled_by(4, i => ["healthy", "mastitis", "bleeding", "awkward"][(mix >> (2 * i)) % 4])
+    send_all(edit farm, ["FETCH 1", "ADVANCE 1"])
+    expect farm.stall.phase is :milking(_)
+    for i, teat in teats { send_all(edit farm, ["HEALTH 1 {teat} {healths[i]}"]) }
+
+    report = next_milking(edit farm)
+    var findings = List<Text>()
+    for i, teat in teats {
+      if number(report, teat) == 0 { continue }
+      if healths[i] == "mastitis" { findings.push("{teat}:conductivity") }
+      if healths[i] == "bleeding" { findings.push("{teat}:blood") }
+    }
+
+    expect report.ends_with(
+      if findings.is_empty() {
+        " unusual=no to=tank"
+      } else {
+        " unusual={findings.join(",")} to=bucket"
+      }
+    )
+    send_all(edit farm, ["ADVANCE 600"])
+  }
+
+  expect farm.stall.totals.tank > 0 and farm.stall.totals.bucket > 0
+}
+
+test "an awkward teat is never milked" {
+  var farm = Farm(1, 1)
+  send_all(edit farm, ["HEALTH 1 rf awkward"])
+  for _ in 0..12 {
+    report = next_milking(edit farm)
+    expect number(report, "rf") == 0 and field(report, "complete") == "no"
+  }
+}
+
+test "a cow who is set healthy stays well however often she's milked, until HEALTH says otherwise" {
+  var farm = Farm(1, each(1..=5))
+  set_udder_health(edit farm, "healthy")
+  send_all(edit farm, ["PERMIT 1 0 0 43200"])
+  for _ in 0..4_320 { send_all(edit farm, ["FETCH 1", "ADVANCE 600"]) }
+  milkings = events_named(edit farm, "milked")
+  expect milkings.size >= 4_320
+  for report in milkings { expect field(report, "unusual") == "no" }
+  expect number(send(edit farm, "STATUS"), "bucket") == 0
+
+  while farm.stall.phase is :milking(_) { farm.advance(1) }
+  send_all(edit farm, ["HEALTH 1 rf bleeding"])
+  for _ in 0..50 {
+    send_all(edit farm, ["ADVANCE 600", "FETCH 1"])
+    report = next_milking(edit farm)
+    expect report.ends_with(" unusual=rf:blood to=bucket") == (number(report, "rf") > 0)
+  }
+}
+
+test "setting a quarter healthy changes nothing in a run until it prevents an illness" {
+  var farm = Farm(1, 1), plain = Farm(1, 1)
+  set_udder_health(edit farm, "healthy")
+  pass_days(edit farm, 3)
+  pass_days(edit plain, 3)
+  expect events_after(edit farm, 0) == events_after(edit plain, 0)
+}
+
+test "a quarter that no HEALTH has named still gets troubles by chance" {
+  var findings = Set<Text>()
+  for seed in 1..=5 {
+    var farm = Farm(1, seed)
+    for teat in ["lf", "rf", "lr"] { send_all(edit farm, ["HEALTH 1 {teat} healthy"]) }
+    send_all(edit farm, ["PERMIT 1 0 0 43200"])
+    for _ in 0..4_320 { send_all(edit farm, ["FETCH 1", "ADVANCE 600"]) }
+    for report in events_named(edit farm, "milked") { findings.add(field(report, "unusual")) }
+  }
+
+  expect findings.keys().sorted() == ["no", "rr:blood", "rr:conductivity"]
 }

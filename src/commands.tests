@@ -139,90 +139,12 @@ test "a seed gives the same run, however the time is cut up" {
   expect events_after(edit other, 0) != events_after(edit at_once, 0)
 }
 
-test "HOLD keeps a cow's milk out of the tank until UNHOLD" {
-  var farm = Farm(1, 1)
-  send_all(edit farm, ["HOLD 1", "PERMIT 1 0 0 0", "BLOCK 1", "UNBLOCK 1", "ADVANCE 86400"])
-  expect field(send(edit farm, "COW 1"), "hold") == "yes"
-  status = send(edit farm, "STATUS")
-  expect number(status, "tank") == 0 and number(status, "drain") > 10_000
-
-  send_all(edit farm, ["UNHOLD 1", "ADVANCE 86400"])
-  expect number(send(edit farm, "STATUS"), "tank") > 10_000
-}
-
 test "FEED sets the allowance that a cow's visits share" {
   var farm = Farm(1, 1)
   send_all(edit farm, ["FEED 1 2500", "PERMIT 1 0 0 0", "ADVANCE 86399"])
   expect send(edit farm, "COW 1").contains(" allowance=2500 fed_today=2500 ")
   admissions = events_named(edit farm, "admitted")
   expect admissions.size > 2 and admissions.sum(line => number(line, "feed")) == 2_500
-}
-
-// Runs the farm until the next milking has ended, and returns its report.
-fn next_milking(edit farm: Farm) -> Text {
-  seen = farm.journal.last_id
-  while farm.stall.phase is not :milking(_) { farm.advance(1) }
-  while farm.stall.phase is :milking(_) { farm.advance(1) }
-  events_after(edit farm, seen).last_where(line => field(line, "event") == "milked")
-    else panic("the milking wasn't reported")
-}
-
-test "a quarter's trouble diverts every milking that has any of its milk, until it's cured" {
-  (health, finding) = each(("mastitis", "conductivity"), ("bleeding", "blood"))
-  var farm = Farm(1, 1)
-  send_all(edit farm, ["HEALTH 1 lr {health}"])
-  for _ in 0..12 {
-    report = next_milking(edit farm)
-    expect report.ends_with(" unusual=lr:{finding} to=bucket") == (number(report, "lr") > 0)
-  }
-
-  expect farm.stall.totals.bucket > 50_000
-  send_all(edit farm, ["HEALTH 1 lr healthy"])
-  cured = next_milking(edit farm)
-  expect number(cured, "lr") > 0 and cured.ends_with(" hold=no unusual=no to=tank")
-}
-
-// A trouble only comes by chance as she's admitted, so those that are set after that are all she
-// has.
-test "each mix of troubles in her four quarters is reported exactly, one milking after another" {
-  var farm = Farm(1, each(1, 2))
-  send_all(edit farm, ["PERMIT 1 0 0 0"])
-  teats = ["lf", "rf", "lr", "rr"]
-  for mix in 0..256 {
-    healths =
-      List.filled_by(4, i => ["healthy", "mastitis", "bleeding", "awkward"][(mix >> (2 * i)) % 4])
-    send_all(edit farm, ["FETCH 1", "ADVANCE 1"])
-    expect farm.stall.phase is :milking(_)
-    for i, teat in teats { send_all(edit farm, ["HEALTH 1 {teat} {healths[i]}"]) }
-
-    report = next_milking(edit farm)
-    var findings = List<Text>()
-    for i, teat in teats {
-      if number(report, teat) == 0 { continue }
-      if healths[i] == "mastitis" { findings.push("{teat}:conductivity") }
-      if healths[i] == "bleeding" { findings.push("{teat}:blood") }
-    }
-
-    expect report.ends_with(
-      if findings.is_empty() {
-        " unusual=no to=tank"
-      } else {
-        " unusual={findings.join(",")} to=bucket"
-      }
-    )
-    send_all(edit farm, ["ADVANCE 600"])
-  }
-
-  expect farm.stall.totals.tank > 0 and farm.stall.totals.bucket > 0
-}
-
-test "an awkward teat is never milked" {
-  var farm = Farm(1, 1)
-  send_all(edit farm, ["HEALTH 1 rf awkward"])
-  for _ in 0..12 {
-    report = next_milking(edit farm)
-    expect number(report, "rf") == 0 and field(report, "complete") == "no"
-  }
 }
 
 // In so large a herd the cows come in full, and some kick late in a long milking.
@@ -513,169 +435,4 @@ test "one cow's minimum changes nothing in a run but her own feed" {
     expect line.contains(" event=admitted cow=7 ")
     expect line.cut_text(" feed=").0 == plain_events[i].cut_text(" feed=").0
   }
-}
-
-// One cow, no longer on hold, whose left rear cup failed in a milking that was drained for a hold.
-fn farm_after_failed_cup() -> Farm {
-  var farm = Farm(1, 1)
-  send_all(edit farm, ["HOLD 1", "HEALTH 1 lr awkward", "ADVANCE 15100", "UNHOLD 1"])
-  report = event_at(edit farm, 15_056, "milked")
-  expect number(report, "yield") == 8_644 and field(report, "to") == "drain"
-  farm
-}
-
-test "milk that a failed cup left during a hold is drained, and her next milking isn't" {
-  var farm = farm_after_failed_cup()
-  send_all(edit farm, ["HEALTH 1 lr healthy", "FETCH 1", "ADVANCE 800"])
-  report = event_at(edit farm, 15_550, "milked")
-  expect number(report, "yield") == 3_822 and number(report, "lr") == 3_655
-  expect report.ends_with(" complete=yes hold=yes unusual=no to=drain")
-  expect events_named(edit farm, "rinsed").map(line => number(line, "time")) == [15_236, 15_730]
-  expect send(edit farm, "LOAD 1") == "OK 0"
-  expect field(send(edit farm, "COW 1"), "hold") == "no"
-
-  send_all(edit farm, ["ADVANCE 30000"])
-  next = event_at(edit farm, 43_938, "milked")
-  expect number(next, "yield") == 11_384 and next.ends_with(" hold=no unusual=no to=tank")
-}
-
-test "a quarter that gives nothing keeps its held milk, and doesn't waste the other three" {
-  var farm = farm_after_failed_cup()
-  send_all(edit farm, ["FETCH 1", "ADVANCE 800"])
-  report = event_at(edit farm, 15_341, "milked")
-  expect number(report, "yield") == 167 and number(report, "lr") == 0
-  expect report.ends_with(" hold=no unusual=no to=tank")
-
-  send_all(edit farm, ["HEALTH 1 lr healthy", "FETCH 1", "ADVANCE 800"])
-  next = event_at(edit farm, 16_219, "milked")
-  expect number(next, "yield") == 3_939 and next.ends_with(" hold=yes unusual=no to=drain")
-  expect send(edit farm, "STATUS").contains(" tank=167 drain=12583 ")
-}
-
-test "a milking that's only drained for one quarter's held milk leaves none in another" {
-  var farm = farm_after_failed_cup()
-  send_all(edit farm, ["HEALTH 1 lr healthy", "HEALTH 1 lf awkward", "FETCH 1", "ADVANCE 800"])
-  report = event_at(edit farm, 15_570, "milked")
-  expect number(report, "yield") == 3_774 and number(report, "lf") == 0
-  expect report.ends_with(" hold=yes unusual=no to=drain")
-
-  send_all(edit farm, ["HEALTH 1 lf healthy", "FETCH 1", "ADVANCE 800"])
-  next = event_at(edit farm, 15_980, "milked")
-  expect number(next, "yield") == 342 and number(next, "lf") == 107
-  expect next.ends_with(" hold=no unusual=no to=tank")
-}
-
-test "a hold on milk that's waiting in the jar also holds what that milking left behind" {
-  var farm = Farm(1, 1)
-  send_all(edit farm, ["HEALTH 1 lr awkward", "ADVANCE 15100", "COLLECT", "FETCH 1", "ADVANCE 300"])
-  expect send(edit farm, "STATUS").ends_with(" state=stopped cow=1 jar=125")
-
-  send_all(edit farm, ["HOLD 1", "ADVANCE 1", "UNHOLD 1"])
-  send_all(edit farm, ["HEALTH 1 lr healthy", "FETCH 1", "ADVANCE 800"])
-  expect events_named(edit farm, "sent")[0]
-    .ends_with(" time=15401 event=sent cow=1 yield=125 to=drain")
-  report = event_at(edit farm, 15_887, "milked")
-  expect number(report, "yield") == 3_828 and report.ends_with(" hold=yes unusual=no to=drain")
-  expect send(edit farm, "STATUS").ends_with(" tank=8644 drain=3953 bucket=0 state=idle")
-}
-
-test "milk that timed-out cups left during a hold is drained" {
-  var farm = Farm(1, 10)
-  send_all(edit farm, ["HOLD 1", "BLOCK 1", "ADVANCE 86400"])
-  send_all(edit farm, ["UNBLOCK 1", "FETCH 1", "ADVANCE 1000"])
-  timeouts = events_named(edit farm, "cup").filter(line => field(line, "result") == "timed_out")
-  expect timeouts.map(line => field(line, "teat")) == ["lr", "rr"]
-
-  send_all(edit farm, ["UNHOLD 1", "FETCH 1", "ADVANCE 800"])
-  report = event_at(edit farm, 87_614, "milked")
-  expect number(report, "yield") == 578 and report.ends_with(" hold=yes unusual=no to=drain")
-  expect send(edit farm, "STATUS").contains(" tank=0 drain=43417 ")
-}
-
-test "a hold that's set and lifted between two milkings drains nothing, even after a failed cup" {
-  var farm = Farm(1, 1)
-  send_all(edit farm, ["HEALTH 1 lr awkward", "ADVANCE 15100", "HOLD 1", "ADVANCE 10", "UNHOLD 1"])
-  send_all(edit farm, ["HEALTH 1 lr healthy", "FETCH 1", "ADVANCE 800"])
-  expect send(edit farm, "STATUS").contains(" tank=12409 drain=0 ")
-}
-
-test "a block doesn't stop a milking, and a hold doesn't recall milk that has been sent" {
-  var farm = Farm(1, 1)
-  send_all(edit farm, ["ADVANCE 14800"])
-  expect field(send(edit farm, "STATUS"), "state") == "milking"
-  send_all(edit farm, ["BLOCK 1", "FETCH 1", "ADVANCE 300"])
-  report = event_at(edit farm, 15_046, "milked")
-  expect number(report, "yield") == 12_229
-  expect report.ends_with(" complete=yes hold=no unusual=no to=tank")
-  expect events_named(edit farm, "released")
-    .any(line => line.ends_with(" time=15047 event=released cow=1 verdict=blocked"))
-
-  send_all(edit farm, ["HOLD 1", "ADVANCE 1"])
-  expect send(edit farm, "STATUS").contains(" tank=12229 drain=0 ")
-  expect send(edit farm, "LOAD 1") == "OK 1\ncow=1 milkings=1 yield=12229"
-}
-
-test "unusual milk is drained if it has held leftovers in it, and then goes to the bucket" {
-  var farm = farm_after_failed_cup()
-  send_all(edit farm, ["HEALTH 1 lr bleeding", "FETCH 1", "ADVANCE 800"])
-  report = event_at(edit farm, 15_550, "milked")
-  expect number(report, "yield") == 3_822
-  expect report.ends_with(" hold=yes unusual=lr:blood to=drain")
-
-  send_all(edit farm, ["ADVANCE 30000"])
-  next = event_at(edit farm, 38_823, "milked")
-  expect number(next, "yield") == 10_224 and next.ends_with(" hold=no unusual=lr:blood to=bucket")
-  expect send(edit farm, "STATUS").contains(" tank=0 drain=12466 bucket=10224 ")
-}
-
-test "a hold that comes during the rinse is too late for that milking and for what it left" {
-  var farm = Farm(1, 1)
-  send_all(edit farm, ["HEALTH 1 lr awkward", "HEALTH 1 lf bleeding", "ADVANCE 15100"])
-  expect send(edit farm, "STATUS").ends_with(" bucket=8644 state=rinsing")
-
-  send_all(edit farm, ["HOLD 1", "ADVANCE 1", "UNHOLD 1"])
-  send_all(edit farm, ["HEALTH 1 lr healthy", "HEALTH 1 lf healthy", "FETCH 1", "ADVANCE 800"])
-  report = event_at(edit farm, 15_560, "milked")
-  expect number(report, "yield") == 3_818 and number(report, "lr") == 3_654
-  expect report.ends_with(" hold=no unusual=no to=tank")
-}
-
-test "a cow who is set healthy stays well however often she's milked, until HEALTH says otherwise" {
-  var farm = Farm(1, each(1..=5))
-  set_udder_health(edit farm, "healthy")
-  send_all(edit farm, ["PERMIT 1 0 0 43200"])
-  for _ in 0..4_320 { send_all(edit farm, ["FETCH 1", "ADVANCE 600"]) }
-  milkings = events_named(edit farm, "milked")
-  expect milkings.size >= 4_320
-  for report in milkings { expect field(report, "unusual") == "no" }
-  expect number(send(edit farm, "STATUS"), "bucket") == 0
-
-  while farm.stall.phase is :milking(_) { farm.advance(1) }
-  send_all(edit farm, ["HEALTH 1 rf bleeding"])
-  for _ in 0..50 {
-    send_all(edit farm, ["ADVANCE 600", "FETCH 1"])
-    report = next_milking(edit farm)
-    expect report.ends_with(" unusual=rf:blood to=bucket") == (number(report, "rf") > 0)
-  }
-}
-
-test "setting a quarter healthy changes nothing in a run until it prevents an illness" {
-  var farm = Farm(1, 1), plain = Farm(1, 1)
-  set_udder_health(edit farm, "healthy")
-  pass_days(edit farm, 3)
-  pass_days(edit plain, 3)
-  expect events_after(edit farm, 0) == events_after(edit plain, 0)
-}
-
-test "a quarter that no HEALTH has named still gets troubles by chance" {
-  var findings = Set<Text>()
-  for seed in 1..=5 {
-    var farm = Farm(1, seed)
-    for teat in ["lf", "rf", "lr"] { send_all(edit farm, ["HEALTH 1 {teat} healthy"]) }
-    send_all(edit farm, ["PERMIT 1 0 0 43200"])
-    for _ in 0..4_320 { send_all(edit farm, ["FETCH 1", "ADVANCE 600"]) }
-    for report in events_named(edit farm, "milked") { findings.add(field(report, "unusual")) }
-  }
-
-  expect findings.keys().sorted() == ["no", "rr:blood", "rr:conductivity"]
 }
