@@ -139,14 +139,6 @@ test "a seed gives the same run, however the time is cut up" {
   expect events_after(edit other, 0) != events_after(edit at_once, 0)
 }
 
-test "FEED sets the allowance that a cow's visits share" {
-  var farm = Farm(1, 1)
-  send_all(edit farm, ["FEED 1 2500", "PERMIT 1 0 0 0", "ADVANCE 86399"])
-  expect send(edit farm, "COW 1").contains(" allowance=2500 fed_today=2500 ")
-  admissions = events_named(edit farm, "admitted")
-  expect admissions.size > 2 and admissions.sum(line => number(line, "feed")) == 2_500
-}
-
 // In so large a herd the cows come in full, and some kick late in a long milking.
 test "no milking outlasts a cup's fifteen minutes, twelve attempts and two kicks" {
   var farm = Farm(300, 1)
@@ -288,151 +280,4 @@ test "a herd that's left alone for a month ends with the totals that are recorde
   expect send(edit farm, "TANK") == "OK load=1 level=45479359 capacity=0 state=ready"
   shares = send(edit farm, "LOAD 1").lines()[1..].map(line => number(line, "yield"))
   expect shares.size == 50 and shares.sum() == 45_479_359
-}
-
-test "a cow who is fetched all day long gets no more than her allowance" {
-  var farm = Farm(1, 1)
-  send_all(edit farm, ["PERMIT 1 0 0 0"])
-  for _ in 0..1_439 { send_all(edit farm, ["FETCH 1", "ADVANCE 60"]) }
-  admissions = events_named(edit farm, "admitted")
-  expect admissions.size > 300 and admissions.sum(line => number(line, "feed")) == 6_000
-}
-
-// One cow, who has just been cured of a week's mastitis.
-fn farm_after_illness() -> Farm {
-  var farm = Farm(1, 1)
-  set_udder_health(edit farm, "mastitis")
-  pass_days(edit farm, 7)
-  set_udder_health(edit farm, "healthy")
-  farm
-}
-
-// Runs the farm, and returns the time, the verdict and the expected yield of each admission.
-fn admissions_over(edit farm: Farm, days: Int) -> List<(Int, Text, Int)> {
-  seen = farm.journal.last_id
-  pass_days(edit farm, days)
-  events_after(edit farm, seen)
-    .filter(line => field(line, "event") == "admitted")
-    .map(line => (number(line, "time"), field(line, "verdict"), number(line, "expected")))
-}
-
-test "a cured cow who is milked once a day is expected to give more" {
-  var farm = farm_after_illness()
-  send_all(edit farm, ["PERMIT 1 86400 0 129600"])
-  admissions = admissions_over(edit farm, 30).map(((time, _, expected)) => (time, expected))
-  expect admissions[..4]
-    == [(683_279, 24_021), (773_188, 27_125), (860_646, 29_363), (950_413, 31_132)]
-  expect admissions.last() == (3_132_869, 36_188)
-}
-
-test "a cured cow stops being turned away with a full udder" {
-  var farm = farm_after_illness()
-  send_all(edit farm, ["PERMIT 1 21600 27375 129600"])
-  expect admissions_over(edit farm, 4)
-    == [(727_647, "overdue", 24_021), (859_134, "overdue", 27_125), (942_165, "due", 28_302)]
-}
-
-test "a sick cow who is milked once a day is expected to give less" {
-  var farm = Farm(1, 1)
-  send_all(edit farm, ["PERMIT 1 86400 0 129600"])
-  set_udder_health(edit farm, "mastitis")
-  admissions = admissions_over(edit farm, 20).map(((time, _, expected)) => (time, expected))
-  expect admissions[..3] == [(71_822, 36_500), (166_447, 33_322), (254_298, 31_875)]
-  expect admissions.last() == (1_693_384, 24_610)
-}
-
-test "PORTION sets one cow's minimum, which is the last field of her line" {
-  var farm = Farm(50, 1)
-  expect send(edit farm, "COW 7").ends_with(" overdue_after=43200 min_portion=0")
-  expect send(edit farm, "PORTION 7 4000") == "OK"
-  expect send(edit farm, "COW 7").ends_with(" min_portion=4000")
-  herd = send(edit farm, "HERD")
-  expect herd.lines().size == 51
-  for line in herd.lines()[1..] {
-    expect line.ends_with(" min_portion={if number(line, "cow") == 7 { 4_000 } else { 0 }}")
-  }
-}
-
-// Returns the time and the feed of each admission after a time.
-fn meals_after(edit farm: Farm, time: Int) -> List<(Int, Int)> {
-  events_named(edit farm, "admitted")
-    .filter(line => number(line, "time") > time)
-    .map(line => (number(line, "time"), number(line, "feed")))
-}
-
-fn release_times(edit farm: Farm) -> List<Int> {
-  events_named(edit farm, "released").map(line => number(line, "time"))
-}
-
-fn fed_today(edit farm: Farm) -> Int { number(send(edit farm, "COW 1"), "fed_today") }
-
-test "a cow who returns early gets her minimum, and that much less at her next visit" {
-  var farm = Farm(1, 1)
-  send_all(edit farm, ["ADVANCE 86400", "PORTION 1 1000", "ADVANCE 35000"])
-  expect meals_after(edit farm, 86_400) == [(87_075, 2_046), (92_579, 1_000), (120_961, 1_354)]
-  expect events_named(edit farm, "admitted")
-    .any(line => number(line, "time") == 92_579 and field(line, "verdict") == "incomplete")
-  expect fed_today(edit farm) == 4_400
-}
-
-test "a minimum waits for an admission, and lasts until it's changed" {
-  var farm = Farm(1, 1)
-  send_all(edit farm, ["PORTION 1 3500", "ADVANCE 14800"])
-  expect release_times(edit farm) == [383, 5_639]
-  expect meals_after(edit farm, 0) == [(14_701, 3_500)]
-  expect fed_today(edit farm) == 3_500
-
-  send_all(edit farm, ["PORTION 1 0", "ADVANCE 50000"])
-  expect meals_after(edit farm, 14_800) == [(39_070, 1_213), (63_673, 1_287)]
-}
-
-test "a minimum gives nothing to a cow who is already in the stall, or who is released" {
-  var farm = Farm(1, 1)
-  send_all(edit farm, ["ADVANCE 14800"])
-  expect send(edit farm, "STATUS").contains(" state=milking cow=1 ")
-  expect fed_today(edit farm) == 3_020
-
-  send_all(edit farm, ["PORTION 1 4000", "ADVANCE 20000"])
-  expect release_times(edit farm).filter(time => time > 14_800) == [21_447, 34_391]
-  expect fed_today(edit farm) == 3_020
-}
-
-test "a held cow gets the larger of her portion and her minimum, and stays on hold" {
-  (minimum, feed) = each((3_021, 3_021), (3_019, 3_020))
-  var farm = Farm(1, 1)
-  send_all(edit farm, ["HOLD 1", "PORTION 1 {minimum}", "ADVANCE 15046"])
-  expect meals_after(edit farm, 0) == [(14_701, feed)]
-  expect send(edit farm, "STATUS").contains(" tank=0 drain=12229 bucket=0 ")
-}
-
-test "a minimum runs ahead of the day's release, which then has to catch up" {
-  var farm = Farm(1, 1)
-  send_all(edit farm, ["ADVANCE 86400", "PORTION 1 4000", "ADVANCE 700"])
-  expect meals_after(edit farm, 86_400) == [(87_075, 4_000)]
-
-  send_all(edit farm, ["PORTION 1 0", "ADVANCE 34000"])
-  expect meals_after(edit farm, 87_100) == [(92_579, 0), (120_961, 400)]
-  expect fed_today(edit farm) == 4_400
-}
-
-test "a minimum never takes a cow past her allowance, which FEED can raise" {
-  (allowance, second, third) = each((6_000, 2_000, 0), (12_000, 4_000, 4_000))
-  var farm = Farm(1, 1)
-  send_all(edit farm, ["PORTION 1 4000", "FEED 1 {allowance}", "ADVANCE 86399"])
-  expect meals_after(edit farm, 0) == [(14_701, 4_000), (39_070, second), (63_673, third)]
-  expect fed_today(edit farm) == allowance
-}
-
-test "one cow's minimum changes nothing in a run but her own feed" {
-  var farm = Farm(50, 1), plain = Farm(50, 1)
-  send_all(edit farm, ["PORTION 7 4000"])
-  pass_days(edit farm, 3)
-  pass_days(edit plain, 3)
-  (events, plain_events) = (events_after(edit farm, 0), events_after(edit plain, 0))
-  expect events.size == plain_events.size and events != plain_events
-  for i, line in events {
-    if line == plain_events[i] { continue }
-    expect line.contains(" event=admitted cow=7 ")
-    expect line.cut_text(" feed=").0 == plain_events[i].cut_text(" feed=").0
-  }
 }

@@ -1,3 +1,6 @@
+import ./farm { Farm }
+import ./helpers { events_after, field, number, pass_days, send_all, set_udder_health }
+
 test "a quarter fills steadily for a day" {
   forecast = Forecast(8_000, -day / 4)
   expect forecast.expected(-day / 4) == 0
@@ -53,4 +56,49 @@ test "after a long interval too, an unfinished cup and the next milking teach no
 
   forecast.record(259_200 + 2 * 90_000, 12_000, true)
   expect forecast.daily_yield == 9_000
+}
+
+// **Expected yields, as a client sees them on a whole farm**
+
+// One cow, who has just been cured of a week's mastitis.
+fn farm_after_illness() -> Farm {
+  var farm = Farm(1, 1)
+  set_udder_health(edit farm, "mastitis")
+  pass_days(edit farm, 7)
+  set_udder_health(edit farm, "healthy")
+  farm
+}
+
+// Runs the farm, and returns the time, the verdict and the expected yield of each admission.
+fn admissions_over(edit farm: Farm, days: Int) -> List<(Int, Text, Int)> {
+  seen = farm.journal.last_id
+  pass_days(edit farm, days)
+  events_after(edit farm, seen)
+    .filter(line => field(line, "event") == "admitted")
+    .map(line => (number(line, "time"), field(line, "verdict"), number(line, "expected")))
+}
+
+test "a cured cow who is milked once a day is expected to give more" {
+  var farm = farm_after_illness()
+  send_all(edit farm, ["PERMIT 1 86400 0 129600"])
+  admissions = admissions_over(edit farm, 30).map(((time, _, expected)) => (time, expected))
+  expect admissions[..4]
+    == [(683_279, 24_021), (773_188, 27_125), (860_646, 29_363), (950_413, 31_132)]
+  expect admissions.last() == (3_132_869, 36_188)
+}
+
+test "a cured cow stops being turned away with a full udder" {
+  var farm = farm_after_illness()
+  send_all(edit farm, ["PERMIT 1 21600 27375 129600"])
+  expect admissions_over(edit farm, 4)
+    == [(727_647, "overdue", 24_021), (859_134, "overdue", 27_125), (942_165, "due", 28_302)]
+}
+
+test "a sick cow who is milked once a day is expected to give less" {
+  var farm = Farm(1, 1)
+  send_all(edit farm, ["PERMIT 1 86400 0 129600"])
+  set_udder_health(edit farm, "mastitis")
+  admissions = admissions_over(edit farm, 20).map(((time, _, expected)) => (time, expected))
+  expect admissions[..3] == [(71_822, 36_500), (166_447, 33_322), (254_298, 31_875)]
+  expect admissions.last() == (1_693_384, 24_610)
 }
