@@ -1,3 +1,6 @@
+import ./farm { Farm }
+import ./helpers { field, send }
+
 fn standing(elapsed: Seconds, expected_yield: Grams) -> Standing {
   Standing {
     permission: Permission {},
@@ -32,4 +35,25 @@ test "a blocked cow is always released, and is never overdue" {
 
   expect blocked.verdict() == :blocked
   expect not blocked.is_overdue()
+}
+
+// **Permissions, as a client sets them on a whole farm**
+
+test "a permission is set for one cow, and decides her verdict" {
+  var farm = Farm(2, 1)
+  other = send(edit farm, "COW 2")
+  for (request, verdict) in [
+    ("PERMIT 1 90000 0 99000", "too_soon"),
+    ("PERMIT 1 0 90000 99000", "low_yield"),
+    ("PERMIT 1 0 0 0", "overdue"),
+    ("PERMIT 1 1 2 99000", "due"),
+    ("BLOCK 1", "blocked"),
+    ("UNBLOCK 1", "due"),
+  ] {
+    expect send(edit farm, request) == "OK"
+    expect field(send(edit farm, "COW 1"), "verdict") == verdict
+  }
+
+  expect send(edit farm, "COW 1").contains(" min_interval=1 min_yield=2 overdue_after=99000")
+  expect send(edit farm, "COW 2") == other
 }

@@ -1,4 +1,6 @@
 import ./cup { CupState, Sample }
+import ./farm { Farm }
+import ./helpers { events_named, number, send, send_all }
 
 // A teat that misses some attempts, and then gives 10 grams a second until it's empty.
 data Teat { milk: Int, misses: Int = 0, kicks_at: Int? = none }
@@ -96,4 +98,25 @@ test "a short pause in the flow doesn't take a cup off" {
   }
 
   expect cluster.cups[0].state == :on
+}
+
+// **Cups, as a client sees them on a whole farm**
+
+test "STATUS shows each cup while a cow is milked" {
+  var farm = Farm(1, 1)
+  expect send(edit farm, "STATUS")
+    == "OK time=0 last_event=0 queue=0 tank=0 drain=0 bucket=0 state=idle"
+  while farm.stall.phase is not :milking(_) { farm.advance(1) }
+  farm.advance(5)
+  expect send(edit farm, "STATUS")
+    .ends_with(" state=milking cow=1 lf=attaching:0 rf=waiting:0 lr=waiting:0 rr=waiting:0")
+}
+
+// In so large a herd the cows come in full, and some kick late in a long milking.
+test "no milking outlasts a cup's fifteen minutes, twelve attempts and two kicks" {
+  var farm = Farm(300, 1)
+  send_all(edit farm, ["ADVANCE 86400", "ADVANCE 86400"])
+  durations = events_named(edit farm, "milked").map(line => number(line, "duration"))
+  longest = durations.max() else panic("no cow was milked")
+  expect 900 < longest <= 900 + 12 * 10 + 2
 }

@@ -1,7 +1,9 @@
-// Compares the queue at the gate with a plain list, which cows join at the back and leave from the
-// front. All that the list takes from the herd is when each cow means to wander up.
+// Tests the queue at the gate, on a whole farm.
 import ./farm { Farm }
-import ./helpers { events_after, field, number, send, send_all }
+import ./helpers { events_after, events_named, field, number, send, send_all }
+
+// **The model.** It's a plain list, which cows join at the back and leave from the front. All that
+// it takes from the herd is when each cow means to wander up.
 
 // In a longer step, a cow could pass the gate and wander back without the list seeing her.
 const longest_wait = 1_800
@@ -77,4 +79,77 @@ test "the order holds in a herd so large that cows wander up together, even afte
   }
 
   expect model.ties >= 20
+}
+
+// **Particular queues, as a client sees them**
+
+// Five blocked cows, so that each visit is one `released` event.
+fn blocked_farm() -> Farm {
+  var farm = Farm(5, 1)
+  for cow in 1..=5 { send_all(edit farm, ["BLOCK {cow}"]) }
+  farm
+}
+
+// Returns the cow and the time of each of the last events, which must all be releases.
+fn last_releases(edit farm: Farm, count: Size) -> List<(Int, Int)> {
+  events = events_after(edit farm, farm.journal.last_id - count)
+  expect events.all(line => field(line, "event") == "released")
+  events.map(line => (number(line, "cow"), number(line, "time")))
+}
+
+test "fetched cows come to the gate in the order that they were fetched" {
+  var farm = Farm(3, 1)
+  send_all(edit farm, ["BLOCK 1", "BLOCK 2", "BLOCK 3", "FETCH 2", "ADVANCE 1"])
+  send_all(edit farm, ["FETCH 3", "ADVANCE 1", "FETCH 1", "ADVANCE 1", "FETCH 3"])
+  expect send(edit farm, "STATUS").contains(" queue=2 ")
+  send_all(edit farm, ["ADVANCE 60"])
+  expect events_named(edit farm, "released").map(line => number(line, "cow")) == [2, 3, 1]
+}
+
+test "cows who are fetched in the same second keep their order" {
+  var farm = blocked_farm()
+  send_all(edit farm, ["FETCH 5", "FETCH 3", "FETCH 1", "ADVANCE 60"])
+  expect last_releases(edit farm, 3) == [(5, 1), (3, 22), (1, 43)]
+}
+
+test "fetching a cow who is already in the queue changes nothing" {
+  var farm = blocked_farm(), fetched_once = blocked_farm()
+  send_all(edit farm, ["FETCH 5", "FETCH 3", "FETCH 5", "FETCH 1", "FETCH 3"])
+  expect send(edit farm, "STATUS").contains(" queue=3 ")
+  send_all(edit farm, ["ADVANCE 60"])
+  expect last_releases(edit farm, 3) == [(5, 1), (3, 22), (1, 43)]
+
+  send_all(edit fetched_once, ["FETCH 5", "FETCH 3", "FETCH 1", "ADVANCE 60"])
+  expect events_after(edit farm, 0) == events_after(edit fetched_once, 0)
+}
+
+test "cows who are fetched while the stall is busy keep their order" {
+  var farm = blocked_farm()
+  send_all(edit farm, ["FETCH 2", "ADVANCE 5", "FETCH 4", "FETCH 1", "ADVANCE 1", "FETCH 3"])
+  send_all(edit farm, ["ADVANCE 60"])
+  expect last_releases(edit farm, 4) == [(2, 1), (4, 22), (1, 43), (3, 64)]
+}
+
+test "fetching the cow who is in the stall queues her again, at the back" {
+  var farm = blocked_farm()
+  send_all(edit farm, ["FETCH 2", "ADVANCE 5", "FETCH 4", "FETCH 2"])
+  status = send(edit farm, "STATUS")
+  expect number(status, "queue") == 2 and field(status, "state") == "releasing"
+  send_all(edit farm, ["ADVANCE 60"])
+  expect last_releases(edit farm, 3) == [(2, 1), (4, 22), (2, 43)]
+}
+
+test "a fetched cow is behind one who wandered up in the same second" {
+  var farm = Farm(50, 1)
+  send_all(edit farm, ["BLOCK 2", "BLOCK 3", "BLOCK 47", "ADVANCE 440", "FETCH 2", "ADVANCE 10"])
+  expect send(edit farm, "STATUS").contains(" queue=1 ")  // Cow 47 has just wandered up.
+  send_all(edit farm, ["FETCH 3", "ADVANCE 40"])
+  expect last_releases(edit farm, 3) == [(2, 441), (47, 462), (3, 483)]
+}
+
+test "a fetched cow is ahead of one who wanders up a second later" {
+  var farm = Farm(50, 1)
+  send_all(edit farm, ["BLOCK 2", "BLOCK 49", "BLOCK 47", "ADVANCE 440", "FETCH 2", "ADVANCE 9"])
+  send_all(edit farm, ["FETCH 49", "ADVANCE 41"])
+  expect last_releases(edit farm, 3) == [(2, 441), (49, 462), (47, 483)]
 }
