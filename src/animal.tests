@@ -76,9 +76,9 @@ test "troubles come and go by themselves" {
 // not by how the robot says that its cups ended.
 type Tracer {
   is_in_quarter: [Bool; 4] = [false; 4],
-  is_in_jar: Bool = false,  // This milking has drawn on such a quarter.
-  was_held: Bool = false,   // She has been on hold during this milking.
-  traced: Size = 0,         // How many milkings had the medicine in them after a hold was over.
+  is_in_jar: Bool = false,      // This milking has drawn on such a quarter.
+  is_under_hold: Bool = false,  // She has been on hold during this milking.
+  traced: Size = 0,             // How many milkings had the medicine in them after a hold was over.
 }
 
 fn stored_in(farm: Farm) -> [Grams; 4] {
@@ -88,7 +88,7 @@ fn stored_in(farm: Farm) -> [Grams; 4] {
 fn is_handling_milk(farm: Farm) -> Bool { farm.stall.phase is :milking(_) | :stopped(_) }
 
 fn Tracer.note_hold(edit self, farm: Farm) {
-  if is_handling_milk(farm) and farm.stall.cows[CowId(1)].is_on_hold { @was_held = true }
+  if is_handling_milk(farm) and farm.stall.cows[CowId(1)].is_on_hold { @is_under_hold = true }
 }
 
 fn Tracer.advance(edit self, edit farm: Farm, seconds: Seconds) {
@@ -106,12 +106,12 @@ fn Tracer.advance(edit self, edit farm: Farm, seconds: Seconds) {
 
     // Even a quarter that has been milked out keeps a few grams.
     for i in 0..4 {
-      @is_in_quarter[i] = (@is_in_quarter[i] or @was_held) and after[i] > 15
+      @is_in_quarter[i] = (@is_in_quarter[i] or @is_under_hold) and after[i] > 15
     }
 
-    if @is_in_jar and not @was_held { @traced += 1 }
+    if @is_in_jar and not @is_under_hold { @traced += 1 }
     @is_in_jar = false
-    @was_held = false
+    @is_under_hold = false
   }
 }
 

@@ -5,6 +5,8 @@ import ./helpers { events_after, field, number, send, send_all }
 import ./units { CowId }
 
 const teats: [Str; 4] = ["lf", "rf", "lr", "rr"]
+const admitting_verdicts: [Str; 3] = ["due", "incomplete", "overdue"]
+const releasing_verdicts: [Str; 3] = ["blocked", "too_soon", "low_yield"]
 
 // The milk that one quarter should be thought to hold.
 type Estimate { per_day: Int, since: Int, left: Int = 0, was_emptied: Bool = true }
@@ -29,6 +31,15 @@ fn Estimate.after_cup(self, began_at: Int, cup: Str) -> Estimate {
   Estimate { per_day, since: began_at }
 }
 
+// Names the cases that a cup met, if it came more than a day after the one before.
+fn Estimate.cases(self, after: Estimate, cup: Str) -> List<Text> {
+  if after.since - @since <= 86_400 { return [] }
+  var cases: List<Text> = ["{field(cup, "result")} after a day"]
+  if after.per_day > @per_day { cases.push("rise after a day") }
+  if after.per_day < @per_day { cases.push("fall after a day") }
+  cases
+}
+
 // What the requests and the events imply about one cow.
 type Record {
   emptied_at: Int,
@@ -40,9 +51,9 @@ type Record {
   min_portion: Int = 0,
   fed_by_date: Map<Int, Int> = Map(),
   is_blocked: Bool = false,
-  is_held: Bool = false,
+  is_on_hold: Bool = false,
   is_incomplete: Bool = false,
-  held_teats: Set<Text> = Set(),                  // Those that have held milk in them.
+  held_leftovers: Set<Text> = Set(),              // The teats that have some.
   was_overdue: Bool = false,                      // At the last whole minute.
   healths: List<Text> = List.filled(4, "unset"),  // One that's unset may get a trouble by chance.
 }
@@ -83,13 +94,62 @@ fn Record.portion(self, time: Int) -> (Int, Text) {
 type OpenVisit {
   cow: Int,
   began_at: Int,
-  was_held: Bool,
+  is_under_hold: Bool,
   healths: List<List<Text>>,  // Each that a quarter has been given during the visit.
   cups: List<Text> = [],
 }
 
+fn OpenVisit.is_complete(self) -> Bool { @cups.all(cup => field(cup, "result") == "done") }
+
+// Checks a `milked` event against the admission and the four `cup` events that came before it.
+fn OpenVisit.check_report(self, line: Str) {
+  expect number(line, "cow") == @cow
+  expect @cups.map(cup => field(cup, "teat")).sorted() == ["lf", "lr", "rf", "rr"]
+  expect @cups.all(cup => number(line, field(cup, "teat")) == number(cup, "yield"))
+  expect number(line, "yield") == @cups.sum(cup => number(cup, "yield"))
+  expect number(line, "duration") == number(line, "time") - @began_at
+  expect (field(line, "complete") == "no") == not @is_complete()
+}
+
+// Why the tank can't take a milking.
+type Obstacle = washing | full
+
+// What bears on where a milking should go as it ends.
+type Routing {
+  is_under_hold: Bool,
+  has_held_leftovers: Bool,  // She came in with some, whether or not she gave any.
+  is_held: Bool,
+  is_unusual: Bool,
+  obstacle: Obstacle?,
+}
+
+fn Routing.destination(self) -> Str {
+  if @is_held { return "drain" }
+  if @is_unusual { return "bucket" }
+  if @obstacle is none { "tank" } else { "jar" }
+}
+
+// Names the rare cases that this milking met.
+fn Routing.cases(self) -> List<Text> {
+  var cases = List<Text>()
+  if @obstacle is some(obstacle) { cases.push("{@destination()} while {obstacle.name}") }
+  if @has_held_leftovers and not @is_under_hold {
+    cases.push("leftovers and {@destination()}")
+    if @is_held and @is_unusual { cases.push("unusual leftovers") }
+    if @is_held and @obstacle is not none { cases.push("leftovers with no room") }
+  }
+
+  cases
+}
+
 // Milk that's in the jar, and that was still there at the end of the second `seen_at`.
-type WaitingMilk { cow: Int, grams: Int, seen_at: Int, cups: List<Text>, was_held: Bool = false }
+type WaitingMilk {
+  cow: Int,
+  grams: Int,
+  seen_at: Int,
+  cups: List<Text>,
+  is_under_hold: Bool = false,
+}
 
 // What the requests and the events imply about the tank.
 type Dairy {
@@ -103,11 +163,16 @@ fn Dairy.level(self) -> Int { @loads[@loads.size - 1].sum(((_, grams)) => grams)
 
 fn Dairy.has_room(self, grams: Int) -> Bool { @capacity == 0 or @level() + grams <= @capacity }
 
+fn Dairy.obstacle(self, grams: Int) -> Obstacle? {
+  if grams == 0 { return none }
+  if @washed_at is not none { :washing } else if @has_room(grams) { none } else { :full }
+}
+
 // When the jar's milk should be sent, if no request comes first.
 fn Dairy.jar_due(self) -> Int? {
   jar = try @jar
   next = jar.seen_at + 1
-  if jar.was_held { next } else if @has_room(jar.grams) { @washed_at else next } else { none }
+  if jar.is_under_hold { next } else if @has_room(jar.grams) { @washed_at else next } else { none }
 }
 
 // Checks that no wash should have ended, and no milk left the jar, by the end of a second.
@@ -117,9 +182,8 @@ fn Dairy.check_wait(edit self, until: Int) {
 }
 
 fn Dairy.pour(edit self, cow: Int, grams: Int) {
-  if grams == 0 { return }
-  expect @washed_at is none and @has_room(grams)
-  @loads[@loads.size - 1].push((cow, grams))
+  expect @obstacle(grams) is none
+  if grams > 0 { @loads[@loads.size - 1].push((cow, grams)) }
 }
 
 fn Dairy.listing(self, load: Int) -> Text {
@@ -174,7 +238,7 @@ fn Auditor.catch_up(edit self, edit farm: Farm) {
     expect (event == "washed") == (@dairy.washed_at is some(end) and time >= end)
     match event[..] {
       "admitted" => @check_admission(line)
-      "released" => @check_release(line)
+      "released" => @check_passage(line, releasing_verdicts)
       "cup" => @note_cup(line)
       "milked" => @check_milking(line)
       "sent" => @check_sending(line)
@@ -256,23 +320,26 @@ fn Auditor.check_cow(self, edit farm: Farm, cow: Int) {
   expect send(edit farm, "COW {cow}")
     == "OK cow={cow} verdict={record.verdict(time)} elapsed={time - record.emptied_at}"
       + " expected={record.expected(time)} incomplete={if record.is_incomplete { "yes" } else { "no" }}"
-      + " hold={if record.is_held { "yes" } else { "no" }} allowance={record.allowance}"
+      + " hold={if record.is_on_hold { "yes" } else { "no" }} allowance={record.allowance}"
       + " fed_today={record.fed_on_day_of(time)} min_interval={record.min_interval}"
       + " min_yield={record.min_yield} overdue_after={record.overdue_after}"
       + " min_portion={record.min_portion}"
 }
 
-fn Auditor.check_admission(edit self, line: Str) {
+// Checks an `admitted` or a `released` event, which may only give one of these verdicts.
+fn Auditor.check_passage(edit self, line: Str, verdicts: [Str]) {
   expect @visit is none and @dirty_since is none and @dairy.jar is none
+  verdict = field(line, "verdict")
+  expect verdict == @records[number(line, "cow")].verdict(number(line, "time"))
+  expect verdicts.has(verdict)
+  @met.add(verdict)
+}
+
+fn Auditor.check_admission(edit self, line: Str) {
+  @check_passage(line, admitting_verdicts)
   (cow, time, feed) = (number(line, "cow"), number(line, "time"), number(line, "feed"))
   edit record = @records.get(cow) else panic("no such cow")
-  elapsed = time - record.emptied_at
-  is_due = elapsed >= record.min_interval and number(line, "expected") >= record.min_yield
-  expect not record.is_blocked
-  expect is_due or record.is_incomplete or elapsed >= record.overdue_after
   expect number(line, "expected") == record.expected(time)
-  expect field(line, "verdict") == record.verdict(time)
-  @met.add(field(line, "verdict"))
 
   (portion, rule) = record.portion(time)
   expect feed == portion and feed >= record.usual_portion(time)
@@ -283,23 +350,9 @@ fn Auditor.check_admission(edit self, line: Str) {
   @visit = OpenVisit {
     cow,
     began_at: time,
-    was_held: record.is_held,
+    is_under_hold: record.is_on_hold,
     healths: record.healths.map(health => [health]),
   }
-}
-
-fn Auditor.check_release(edit self, line: Str) {
-  expect @visit is none and @dirty_since is none and @dairy.jar is none
-  record = @records.get(number(line, "cow")) else panic("no such cow")
-  elapsed = number(line, "time") - record.emptied_at
-  verdict = field(line, "verdict")
-  expect verdict == record.verdict(number(line, "time"))
-  @met.add(verdict)
-  expect (verdict == "blocked") == record.is_blocked
-  if record.is_blocked { return }
-  expect not record.is_incomplete and elapsed < record.overdue_after
-  expect verdict == if elapsed < record.min_interval { "too_soon" } else { "low_yield" }
-  expect verdict != "low_yield" or record.expected(number(line, "time")) < record.min_yield
 }
 
 fn Auditor.note_cup(edit self, line: Str) {
@@ -310,49 +363,52 @@ fn Auditor.note_cup(edit self, line: Str) {
 
 fn Auditor.check_milking(edit self, line: Str) {
   visit = @visit.take() else panic("a milking ended with no cow in the stall")
-  (grams, to) = (number(line, "yield"), field(line, "to"))
-  expect number(line, "cow") == visit.cow
-  expect visit.cups.map(cup => field(cup, "teat")).sorted() == ["lf", "lr", "rf", "rr"]
-  expect visit.cups.all(cup => number(line, field(cup, "teat")) == number(cup, "yield"))
-  expect grams == visit.cups.sum(cup => number(cup, "yield"))
-  expect number(line, "duration") == number(line, "time") - visit.began_at
-  held_teats = @records[visit.cow].held_teats.keys()
-  is_held = visit.was_held or held_teats.any(teat => number(line, teat) > 0)
-  expect (field(line, "hold") == "yes") == is_held
-
-  is_unusual = field(line, "unusual") != "no"
+  visit.check_report(line)
   for i, teat in teats { @check_finding(line, teat, visit.healths[i]) }
-  is_washing = @dairy.washed_at is not none
-  must_wait = grams > 0 and (is_washing or not @dairy.has_room(grams))
-  undiverted: Str = if must_wait { "jar" } else { "tank" }
-  expect to == if is_held { "drain" } else if is_unusual { "bucket" } else { undiverted }
-  if must_wait {
-    @met.add("{to} while {if is_washing { "washing" } else { "full" }}")
-  }
+  routing = @routing(line, visit)
+  expect (field(line, "hold") == "yes") == routing.is_held
+  expect field(line, "to") == routing.destination()
+  @met.extend(routing.cases())
 
-  if not visit.was_held and not held_teats.is_empty() {
-    @met.add("held milk and {to}")
-    if is_held and is_unusual { @met.add("unusual held milk") }
-    if is_held and must_wait { @met.add("held milk with no room") }
-  }
-
-  @milked += grams
+  @milked += number(line, "yield")
   @deliver(line, visit.cups)
-  @note_held_milk(visit.cups, visit.was_held)
+  @note_held_leftovers(visit.cups, visit.is_under_hold)
+  @update_record(visit)
+}
 
+fn Auditor.check_finding(edit self, line: Str, teat: Str, healths: [Text]) {
+  unusual = field(line, "unusual")
+  finding = unusual.split(',').first_where(part => part.starts_with(teat)) else "none"
+  if number(line, teat) == 0 or healths.all(health => health is "healthy" | "awkward") {
+    expect finding == "none"
+  } else if healths.all(health => health is "mastitis" | "bleeding") {
+    expect healths.any(
+      health => finding == "{teat}:{if health == "bleeding" { "blood" } else { "conductivity" }}"
+    )
+    @met.add(finding)
+  }
+}
+
+fn Auditor.routing(self, line: Str, visit: OpenVisit) -> Routing {
+  leftovers = @records[visit.cow].held_leftovers.keys()
+  Routing {
+    is_under_hold: visit.is_under_hold,
+    has_held_leftovers: not leftovers.is_empty(),
+    is_held: visit.is_under_hold or leftovers.any(teat => number(line, teat) > 0),
+    is_unusual: field(line, "unusual") != "no",
+    obstacle: @dairy.obstacle(number(line, "yield")),
+  }
+}
+
+// Takes a visit's milking into the cow's record, and learns her yields from it.
+fn Auditor.update_record(edit self, visit: OpenVisit) {
   edit record = @records.get(visit.cow) else panic("no such cow")
-  record.is_incomplete = visit.cups.any(cup => field(cup, "result") != "done")
-  expect (field(line, "complete") == "no") == record.is_incomplete
-  if not record.is_incomplete { record.emptied_at = visit.began_at }
+  record.is_incomplete = not visit.is_complete()
+  if visit.is_complete() { record.emptied_at = visit.began_at }
   for cup in visit.cups {
     edit estimate = record.estimates[teats.find(field(cup, "teat")) else panic("no such teat")]
     after = estimate.after_cup(visit.began_at, cup)
-    if visit.began_at - estimate.since > 86_400 {
-      @met.add("{field(cup, "result")} after a day")
-      if after.per_day > estimate.per_day { @met.add("rise after a day") }
-      if after.per_day < estimate.per_day { @met.add("fall after a day") }
-    }
-
+    @met.extend(estimate.cases(after, cup))
     estimate = after
   }
 }
@@ -360,21 +416,21 @@ fn Auditor.check_milking(edit self, line: Str) {
 fn Auditor.check_sending(edit self, line: Str) {
   expect @dairy.jar_due() == number(line, "time")
   jar = @dairy.jar.take() else panic("milk was sent from an empty jar")
-  to: Str = if jar.was_held { "drain" } else { "tank" }
+  to: Str = if jar.is_under_hold { "drain" } else { "tank" }
   expect line.ends_with(" event=sent cow={jar.cow} yield={jar.grams} to={to}")
   @met.add("sent to {to}")
   @deliver(line, jar.cups)
-  @note_held_milk(jar.cups, jar.was_held)
+  @note_held_leftovers(jar.cups, jar.is_under_hold)
 }
 
 // Takes in how a milking's cups ended, and whether it was under a hold.
-fn Auditor.note_held_milk(edit self, cups: [Text], was_held: Bool) {
+fn Auditor.note_held_leftovers(edit self, cups: [Text], is_under_hold: Bool) {
   for cup in cups {
     edit record = @records.get(number(cup, "cow")) else panic("no such cow")
     if field(cup, "result") == "done" {
-      record.held_teats.swap_remove(field(cup, "teat"))
-    } else if was_held {
-      record.held_teats.add(field(cup, "teat"))
+      record.held_leftovers.swap_remove(field(cup, "teat"))
+    } else if is_under_hold {
+      record.held_leftovers.add(field(cup, "teat"))
     }
   }
 }
@@ -392,19 +448,6 @@ fn Auditor.deliver(edit self, line: Str, cups: [Text]) {
   if to == "tank" { @dairy.pour(cow, grams) } else { @dirty_since = time }
 }
 
-fn Auditor.check_finding(edit self, line: Str, teat: Str, healths: [Text]) {
-  unusual = field(line, "unusual")
-  finding = unusual.split(',').first_where(part => part.starts_with(teat)) else "none"
-  if number(line, teat) == 0 or healths.all(health => health is "healthy" | "awkward") {
-    expect finding == "none"
-  } else if healths.all(health => health is "mastitis" | "bleeding") {
-    expect healths.any(
-      health => finding == "{teat}:{if health == "bleeding" { "blood" } else { "conductivity" }}"
-    )
-    @met.add(finding)
-  }
-}
-
 // Sends a random request about one cow, and notes what it means. A permission's times are multiples
 // of `permit_step`.
 fn Auditor.meddle(edit self, edit farm: Farm, edit rng: Rng, permit_step: Int = 3_600) {
@@ -412,8 +455,8 @@ fn Auditor.meddle(edit self, edit farm: Farm, edit rng: Rng, permit_step: Int = 
   edit record = @records.get(cow) else panic("no such cow")
   request: Text = match rng.below(6) {
     0 => {
-      record.is_held = rng.chance(0.3)
-      "{if record.is_held { "HOLD" } else { "UNHOLD" }} {cow}"
+      record.is_on_hold = rng.chance(0.3)
+      "{if record.is_on_hold { "HOLD" } else { "UNHOLD" }} {cow}"
     }
     1 => {
       record.is_blocked = rng.chance(0.2)
@@ -446,12 +489,12 @@ fn Auditor.meddle(edit self, edit farm: Farm, edit rng: Rng, permit_step: Int = 
 
   send_all(edit farm, [request])
   if edit @visit is some(visit) and visit.cow == cow {
-    visit.was_held = visit.was_held or record.is_held
+    visit.is_under_hold = visit.is_under_hold or record.is_on_hold
     for i, health in record.healths { visit.healths[i].push_unique(health) }
   }
 
   if edit @dairy.jar is some(jar) and jar.cow == cow {
-    jar.was_held = jar.was_held or record.is_held
+    jar.is_under_hold = jar.is_under_hold or record.is_on_hold
   }
 }
 
@@ -485,8 +528,8 @@ fn Auditor.meddle_with_tank(edit self, edit farm: Farm, edit rng: Rng) {
     }
     3 => if edit @dairy.jar is some(jar) and rng.chance(0.3) {
       send_all(edit farm, ["HOLD {jar.cow}", "UNHOLD {jar.cow}"])
-      jar.was_held = true
-      @records[jar.cow].is_held = false
+      jar.is_under_hold = true
+      @records[jar.cow].is_on_hold = false
     }
     else => {
       load = rng.between(0, @dairy.loads.size + 1)
@@ -520,9 +563,8 @@ test "the rules hold for a small herd whose settings change all the time" {
   auditor = audit(each(1, 3), each(0..6), 1_000)
   expect ["tank", "drain", "bucket"].all(place => auditor.delivered.has(place))
   expect auditor.met.has("second alert")
-  expect ["due", "incomplete", "overdue", "blocked", "too_soon", "low_yield"].all(
-    verdict => auditor.met.has(verdict)
-  )
+  expect admitting_verdicts.all(verdict => auditor.met.has(verdict))
+  expect releasing_verdicts.all(verdict => auditor.met.has(verdict))
 }
 
 // With no settings changed, cows come at their own pace, and the robot learns their yields.
@@ -575,12 +617,12 @@ test "the rules hold while the tank fills up, is collected and is washed" {
   expect auditor.met.has("drain while washing") and auditor.met.has("bucket while washing")
 }
 
-test "the rules hold while cows have held milk in their udders" {
+test "the rules hold while cows have held leftovers in their udders" {
   size = each(3, 20)
   var met = Set<Text>()
   for seed in 0..3 { met.add_all(audit(size, seed, 6_000, has_tanker: true).met) }
-  for to in ["drain", "tank", "bucket", "jar"] { expect met.has("held milk and {to}") }
-  expect met.has("unusual held milk") and met.has("held milk with no room")
+  for to in ["drain", "tank", "bucket", "jar"] { expect met.has("leftovers and {to}") }
+  expect met.has("unusual leftovers") and met.has("leftovers with no room")
 }
 
 test "the rules hold while minimum portions and allowances change" {
