@@ -67,6 +67,26 @@ test "leading zeros, extra spaces and tabs don't change a request" {
   expect reply.starts_with("OK cow=1 ") and reply == send(edit farm, "COW 1")
 }
 
+test "the extremes of every number are either refused or safe to run with" {
+  var farm = Farm(1, each(Int.min_value(), Int.max_value()))
+  n = each("0", "100000", "72057594037927936", "9223372036854775807", "9223372036854775808", "-1")
+  for request in [
+    "COW {n}",
+    "EVENTS {n}",
+    "FEED 1 {n}",
+    "PORTION 1 {n}",
+    "PERMIT 1 {n} {n} {n}",
+    "PERMIT 1 0 0 {n}",
+    "ADVANCE {n}",
+    "CAPACITY {n}",
+    "LOAD {n}",
+  ] {
+    reply = send(edit farm, request)
+    expect reply.starts_with("OK") or reply is "ERR bad" | "ERR missing"
+    send_all(edit farm, ["ADVANCE 30000", "HERD", "OVERDUE"])
+  }
+}
+
 // **The clock and the seed**
 
 test "ADVANCE moves the clock" {

@@ -450,10 +450,10 @@ fn Auditor.deliver(edit self, line: Str, cups: [Text]) {
 
 // Sends a random request about one cow, and notes what it means. A permission's times are multiples
 // of `permit_step`.
-fn Auditor.meddle(edit self, edit farm: Farm, edit rng: Rng, permit_step: Int = 3_600) {
+fn Auditor.meddle_with_cow(edit self, edit farm: Farm, edit rng: Rng, permit_step: Int = 3_600) {
   cow = rng.between(1, @records.size)
   edit record = @records.get(cow) else panic("no such cow")
-  request: Text = match rng.below(6) {
+  request: Text = match rng.below(7) {
     0 => {
       record.is_on_hold = rng.chance(0.3)
       "{if record.is_on_hold { "HOLD" } else { "UNHOLD" }} {cow}"
@@ -473,6 +473,10 @@ fn Auditor.meddle(edit self, edit farm: Farm, edit rng: Rng, permit_step: Int = 
       "FEED {cow} {record.allowance}"
     }
     4 => {
+      record.min_portion = [0, 4_000, rng.below(300), rng.below(4_000)][rng.below(4)]
+      "PORTION {cow} {record.min_portion}"
+    }
+    5 => {
       // Most are cures, or she would seldom have four healthy quarters.
       health = if rng.chance(0.2) {
         ["awkward", "mastitis", "bleeding"][rng.below(3)]
@@ -496,14 +500,6 @@ fn Auditor.meddle(edit self, edit farm: Farm, edit rng: Rng, permit_step: Int = 
   if edit @dairy.jar is some(jar) and jar.cow == cow {
     jar.is_under_hold = jar.is_under_hold or record.is_on_hold
   }
-}
-
-// Gives a random cow a new minimum portion.
-fn Auditor.meddle_with_portion(edit self, edit farm: Farm, edit rng: Rng) {
-  cow = rng.between(1, @records.size)
-  grams = [0, 4_000, rng.below(300), rng.below(4_000)][rng.below(4)]
-  send_all(edit farm, ["PORTION {cow} {grams}"])
-  @records[cow].min_portion = grams
 }
 
 // Sends a random request about the tank or its loads, and checks the reply.
@@ -538,19 +534,13 @@ fn Auditor.meddle_with_tank(edit self, edit farm: Farm, edit rng: Rng) {
   }
 }
 
-fn audit(
-  size: HerdSize,
-  seed: Int,
-  requests: Int,
-  has_tanker: Bool = false,
-  has_minimums: Bool = false,
-) -> Auditor {
+// Each round has a random request about a cow, another about the tank, and a random wait.
+fn audit(size: HerdSize, seed: Int, rounds: Int) -> Auditor {
   var farm = Farm(size, seed), rng = random.stream(seed, 1)
   var auditor = Auditor(edit farm)
-  for _ in 0..requests {
-    auditor.meddle(edit farm, edit rng)
-    if has_tanker { auditor.meddle_with_tank(edit farm, edit rng) }
-    if has_minimums and rng.chance(0.2) { auditor.meddle_with_portion(edit farm, edit rng) }
+  for _ in 0..rounds {
+    auditor.meddle_with_cow(edit farm, edit rng)
+    auditor.meddle_with_tank(edit farm, edit rng)
     send_all(edit farm, ["ADVANCE {rng.below([2, 200, 2_000][rng.below(3)])}"])
     auditor.catch_up(edit farm)
     auditor.check_cow(edit farm, rng.between(1, size))
@@ -560,7 +550,7 @@ fn audit(
 }
 
 test "the rules hold for a small herd whose settings change all the time" {
-  auditor = audit(each(1, 3), each(0..6), 1_000)
+  auditor = audit(each(1, 3), each(0..6), 1_500)
   expect ["tank", "drain", "bucket"].all(place => auditor.delivered.has(place))
   expect auditor.met.has("second alert")
   expect admitting_verdicts.all(verdict => auditor.met.has(verdict))
@@ -584,8 +574,11 @@ test "the rules hold for cows whose permissions and blocks keep them waiting for
   seed = each(0..3)
   var farm = Farm(4, seed), rng = random.stream(seed, 1)
   var auditor = Auditor(edit farm)
-  for _ in 0..80 {
-    for _ in 0..4 { auditor.meddle(edit farm, edit rng, permit_step: 43_200) }
+  for _ in 0..100 {
+    for _ in 0..4 {
+      auditor.meddle_with_cow(edit farm, edit rng, permit_step: 43_200)
+    }
+
     send_all(edit farm, ["ADVANCE {rng.below(86_401)}"])
     auditor.catch_up(edit farm)
     for cow in 1..=4 { auditor.check_cow(edit farm, cow) }
@@ -606,10 +599,10 @@ test "the rules hold for cows whom a crowded stall keeps waiting for over a day"
   expect ["fall", "timed_out"].all(case => auditor.met.has("{case} after a day"))
 }
 
-test "the rules hold for any seed" (seed: Int) { _ = audit(2, seed, 40) }
+test "the rules hold for any seed" (seed: Int) { _ = audit(2, seed, 60) }
 
 test "the rules hold while the tank fills up, is collected and is washed" {
-  auditor = audit(each(20, 60), each(0..3), 3_000, has_tanker: true)
+  auditor = audit(each(20, 60), each(0..3), 3_500)
   for case in ["jar while full", "jar while washing", "sent to tank", "sent to drain"] {
     expect auditor.met.has(case)
   }
@@ -620,41 +613,21 @@ test "the rules hold while the tank fills up, is collected and is washed" {
 test "the rules hold while cows have held leftovers in their udders" {
   size = each(3, 20)
   var met = Set<Text>()
-  for seed in 0..3 { met.add_all(audit(size, seed, 6_000, has_tanker: true).met) }
+  for seed in 0..3 { met.add_all(audit(size, seed, 7_000).met) }
   for to in ["drain", "tank", "bucket", "jar"] { expect met.has("leftovers and {to}") }
   expect met.has("unusual leftovers") and met.has("leftovers with no room")
 }
 
 test "the rules hold while minimum portions and allowances change" {
-  auditor = audit(each(1, 3, 20), each(0..3), 2_000, has_minimums: true)
+  auditor = audit(each(1, 3, 20), each(0..3), 3_000)
   for rule in ["no minimum", "usual", "minimum", "rest of allowance", "overspent"] {
     expect auditor.met.has(rule)
   }
 }
 
 test "the rules hold for a herd that keeps the stall busy" {
-  auditor = audit(120, 1, 3_000)
+  auditor = audit(120, 1, 7_000)
   for teat in teats {
     expect auditor.met.has("{teat}:blood") and auditor.met.has("{teat}:conductivity")
-  }
-}
-
-test "the extremes of every number are either refused or safe to run with" {
-  var farm = Farm(1, each(Int.min_value(), Int.max_value()))
-  n = each("0", "100000", "72057594037927936", "9223372036854775807", "9223372036854775808", "-1")
-  for request in [
-    "COW {n}",
-    "EVENTS {n}",
-    "FEED 1 {n}",
-    "PORTION 1 {n}",
-    "PERMIT 1 {n} {n} {n}",
-    "PERMIT 1 0 0 {n}",
-    "ADVANCE {n}",
-    "CAPACITY {n}",
-    "LOAD {n}",
-  ] {
-    reply = send(edit farm, request)
-    expect reply.starts_with("OK") or reply is "ERR bad" | "ERR missing"
-    send_all(edit farm, ["ADVANCE 30000", "HERD", "OVERDUE"])
   }
 }
