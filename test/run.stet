@@ -1,23 +1,35 @@
 // Checks the built server for what a simulation can't show: real sockets, and the largest sizes.
-// It's run with the program's path in PROGRAM and a free port in PORT.
+// It's run with the program's path in PROGRAM and a free port in PORT. Each check starts a server
+// of its own, so they can run in any order.
 import exec
 import net
 import settings
 import tasks
 import server/listener
 
-fn ask(edit client: listener.Connection, request: Str, expected_start: Str) -> Text {
-  client.send("{request}\n")
-  reply = client.read_line(1_000).utf8_lossy()
-  if not reply.starts_with(expected_start) { panic("{request} got {reply}") }
-  reply
+fn main() {
+  port = settings.port("PORT") else panic("PORT isn't set")
+  tell_runs_apart(port)
+  with_new_farm(port, pass_longest_queue)
+  with_new_farm(port, list_crowded_herd)
+  with_new_farm(port, page_full_journal)
+  with_new_farm(port, drain_held_herd)
+  with_new_farm(port, drain_held_leftovers)
+  with_new_farm(port, collect_largest_loads)
+  with_new_farm(port, feed_largest_portions)
+  poll_with_many_clients(port)
 }
 
-fn ask_for_listing(edit client: listener.Connection, request: Str) -> List<Text> {
-  count = ask(edit client, request, "OK ")[3..].to_int() else panic("{request} isn't a listing")
-  var lines = List<Text>()
-  for _ in 0..count { lines.push(client.read_line(1_000).utf8_lossy()) }
-  lines
+// **The checks**
+
+// Restarts the server with the same options, many times a second.
+fn tell_runs_apart(port: net.Port) {
+  var replies = Set<Text>()
+  for _ in 0..20 {
+    with_new_farm(port, client => {
+      if not replies.add(ask(edit client, "RUN", "OK run=")) { panic("two starts share a run") }
+    })
+  }
 }
 
 // Fetches the whole herd in one second, highest number first. They're blocked meanwhile, so that
@@ -35,63 +47,45 @@ fn pass_longest_queue(edit client: listener.Connection) {
   for i, event in events {
     if not event.contains(" cow={1_000 - i} ") { panic("a cow jumped the queue: {event}") }
   }
-
-  for cow in 1..=1_000 { _ = ask(edit client, "UNBLOCK {cow}", "OK") }
 }
 
-// Holds the whole herd, and runs it until the journal has had to drop its oldest events.
-fn run_largest_farm(port: net.Port) {
-  socket = net.connect("127.0.0.1", port)
-  var client = listener.wrap_outgoing(socket.id(), 60s)
-  pass_longest_queue(edit client)
-  for cow in 1..=1_000 { _ = ask(edit client, "HOLD {cow}", "OK") }
-  for day in 1..=150 {
-    _ = ask(edit client, "ADVANCE 86400", "OK time={21_000 + day * 86_400}")
-  }
-
-  if not ask(edit client, "STATUS", "OK ").contains(" tank=0 ") {
-    panic("held milk is in the tank")
-  }
-
+fn list_crowded_herd(edit client: listener.Connection) {
+  pass_days(edit client, 30)
   if ask_for_listing(edit client, "HERD").size != 1_000 { panic("some cows are missing") }
   if ask_for_listing(edit client, "OVERDUE").size < 900 { panic("one stall can't milk so many") }
+}
 
+fn page_full_journal(edit client: listener.Connection) {
+  pass_days(edit client, 150)  // The journal has to drop its oldest events.
   events = ask_for_listing(edit client, "EVENTS 0")
   if events.size != 1_000 or events[0].starts_with("id=1 ") { panic("wrong page of events") }
 }
 
-fn number(line: Str, key: Str) -> Int {
-  line.words().filter_map(word => word.strip_prefix("{key}=")?.to_int()).first()
-    else panic("{line} has no {key}")
+fn drain_held_herd(edit client: listener.Connection) {
+  set_for_herd(edit client, "HOLD")
+  pass_days(edit client, 150)
+  if number(ask(edit client, "STATUS", "OK "), "tank") != 0 { panic("held milk is in the tank") }
 }
 
-// Lifts every hold. In so large a herd many cups have timed out, so some milk is still held.
-fn drain_held_leftovers(port: net.Port) {
-  socket = net.connect("127.0.0.1", port)
-  var client = listener.wrap_outgoing(socket.id(), 60s)
-  for cow in 1..=1_000 { _ = ask(edit client, "UNHOLD {cow}", "OK") }
+// In so large a herd many cups time out, so some milk is still held once every hold is lifted.
+fn drain_held_leftovers(edit client: listener.Connection) {
+  set_for_herd(edit client, "HOLD")
+  pass_days(edit client, 30)
+  set_for_herd(edit client, "UNHOLD")
   _ = ask(edit client, "ADVANCE 3600", "OK")  // This finishes the last milking under a hold.
+
   before = ask(edit client, "STATUS", "OK ")
-  _ = ask(edit client, "ADVANCE 86400", "OK")
+  pass_days(edit client, 1)
   after = ask(edit client, "STATUS", "OK ")
   for place in ["tank", "drain"] {
     if number(after, place) == number(before, place) { panic("no milk went to the {place}") }
   }
 }
 
-// Checks that a load's lines add up, and returns them.
-fn trace_load(edit client: listener.Connection, load: Int, grams: Int) -> List<Text> {
-  lines = ask_for_listing(edit client, "LOAD {load}")
-  if lines.sum(line => number(line, "yield")) != grams { panic("load {load} doesn't add up") }
-  lines
-}
-
 // Fills the largest tank until the stall stops, and then collects more loads than are kept.
-fn collect_largest_loads(port: net.Port) {
-  socket = net.connect("127.0.0.1", port)
-  var client = listener.wrap_outgoing(socket.id(), 60s)
+fn collect_largest_loads(edit client: listener.Connection) {
   _ = ask(edit client, "CAPACITY 100000000", "OK")
-  for _ in 0..45 { _ = ask(edit client, "ADVANCE 86400", "OK") }
+  pass_days(edit client, 45)
 
   jar = number(ask(edit client, "STATUS", "OK "), "jar")
   grams = number(ask(edit client, "COLLECT", "OK load=1 "), "yield")
@@ -112,16 +106,18 @@ fn collect_largest_loads(port: net.Port) {
   _ = ask(edit client, "LOAD 1", "ERR missing")
 }
 
+// Checks that a load's lines add up, and returns them.
+fn trace_load(edit client: listener.Connection, load: Int, grams: Int) -> List<Text> {
+  lines = ask_for_listing(edit client, "LOAD {load}")
+  if lines.sum(line => number(line, "yield")) != grams { panic("load {load} doesn't add up") }
+  lines
+}
+
 // Gives the whole herd the largest minimum, and runs it for a day. Until 08:00, that's more than
 // has been released of the allowance, and a second such portion would be more than all of it.
-fn feed_largest_portions(port: net.Port) {
-  socket = net.connect("127.0.0.1", port)
-  var client = listener.wrap_outgoing(socket.id(), 60s)
-  _ = ask(edit client, "CAPACITY 0", "OK")
-  now = number(ask(edit client, "STATUS", "OK "), "time")
-  _ = ask(edit client, "ADVANCE {86_399 - now % 86_400}", "OK")
+fn feed_largest_portions(edit client: listener.Connection) {
   for cow in 1..=1_000 { _ = ask(edit client, "PORTION {cow} 4000", "OK") }
-  _ = ask(edit client, "ADVANCE 86400", "OK")
+  _ = ask(edit client, "ADVANCE 86399", "OK")  // At midnight, fed_today would start again.
 
   herd = ask_for_listing(edit client, "HERD")
   if herd.count(line => line.ends_with(" min_portion=4000")) != 1_000 {
@@ -134,15 +130,18 @@ fn feed_largest_portions(port: net.Port) {
 }
 
 fn poll_with_many_clients(port: net.Port) {
-  _ = tasks.map_index(100, i => {
-    socket = net.connect("127.0.0.1", port)
-    var client = listener.wrap_outgoing(socket.id(), 60s)
-    _ = ask(edit client, "FEED {i + 1} {i}", "OK")
-    _ = ask_for_listing(edit client, "EVENTS 0")
-    cow = ask(edit client, "COW {i + 1}", "OK ")
-    if not cow.contains(" allowance={i} ") { panic("a change was lost") }
+  with_server(port, () => {
+    with_client(port, client => pass_days(edit client, 30))  // So that each page is full.
+    _ = tasks.map_index(100, i => with_client(port, client => {
+      _ = ask(edit client, "FEED {i + 1} {i}", "OK")
+      if ask_for_listing(edit client, "EVENTS 0").size != 1_000 { panic("a page was cut short") }
+      cow = ask(edit client, "COW {i + 1}", "OK ")
+      if not cow.contains(" allowance={i} ") { panic("a change was lost") }
+    }))
   })
 }
+
+// **Starting and connecting**
 
 // Starts the server with the largest herd, and stops it when the work is done.
 fn with_server<E>(port: net.Port, work: fn() fails E) {
@@ -157,30 +156,46 @@ fn with_server<E>(port: net.Port, work: fn() fails E) {
   if exec.stop(server, :term, 10s) is not :exited(0) { panic("the server didn't stop cleanly") }
 }
 
-// Restarts the server with the same options, many times a second.
-fn tell_runs_apart(port: net.Port) {
-  var replies = Set<Text>()
-  for _ in 0..20 {
-    with_server(port, () => {
-      socket = net.connect("127.0.0.1", port)
-      var client = listener.wrap_outgoing(socket.id(), 60s)
-      if not replies.add(ask(edit client, "RUN", "OK run=")) { panic("two starts share a run") }
-    })
-  }
+fn with_client<E>(port: net.Port, work: fn(edit listener.Connection) fails E) {
+  socket = net.connect("127.0.0.1", port)
+  var client = listener.wrap_outgoing(socket.id(), 60s)
+  work(edit client)
 }
 
-fn main() {
-  port = settings.port("PORT") else panic("PORT isn't set")
-  tell_runs_apart(port)
-  with_server(port, () => {
-    run_largest_farm(port)
-    drain_held_leftovers(port)
-  })
+// Does the work as the only client of a server that has just started.
+fn with_new_farm<E>(port: net.Port, work: fn(edit listener.Connection) fails E) {
+  with_server(port, () => with_client(port, work))
+}
 
-  // A load can only have every cow in it if none of them has held milk.
-  with_server(port, () => {
-    collect_largest_loads(port)
-    feed_largest_portions(port)
-    poll_with_many_clients(port)
-  })
+// **Requests**
+
+fn ask(edit client: listener.Connection, request: Str, expected_start: Str) -> Text {
+  client.send("{request}\n")
+  reply = client.read_line(1_000).utf8_lossy()
+  if not reply.starts_with(expected_start) { panic("{request} got {reply}") }
+  reply
+}
+
+fn ask_for_listing(edit client: listener.Connection, request: Str) -> List<Text> {
+  count = ask(edit client, request, "OK ")[3..].to_int() else panic("{request} isn't a listing")
+  var lines = List<Text>()
+  for _ in 0..count { lines.push(client.read_line(1_000).utf8_lossy()) }
+  lines
+}
+
+fn number(line: Str, key: Str) -> Int {
+  line.words().filter_map(word => word.strip_prefix("{key}=")?.to_int()).first()
+    else panic("{line} has no {key}")
+}
+
+// Sends a command such as HOLD for every cow.
+fn set_for_herd(edit client: listener.Connection, command: Str) {
+  for cow in 1..=1_000 { _ = ask(edit client, "{command} {cow}", "OK") }
+}
+
+fn pass_days(edit client: listener.Connection, days: Int) {
+  start = number(ask(edit client, "STATUS", "OK "), "time")
+  for day in 1..=days {
+    _ = ask(edit client, "ADVANCE 86400", "OK time={start + day * 86_400}")
+  }
 }
