@@ -14,7 +14,7 @@ pub fn Cluster.is_complete(self) -> Bool { @cups.all(cup => cup.state is :done) 
 
 pub fn Cluster.grams(self) -> Grams { @cups.sum(cup => cup.grams) }
 
-// What it should be one second later.
+// What the whole cluster should be one second later.
 pub spec fn Cluster.after_sensing(self, signals: [Signal; 4]) -> Cluster {
   var after = self
   _ = after.sense(signals)
@@ -27,7 +27,7 @@ pub fn Cluster.sense(edit self, signals: [Signal; 4]) -> [Mishap?; 4] {
 
   // While a cup is milking, what happens to it depends on its own signal alone.
   claim every i in 0..4 {
-    if old @cups[i].state is :on { @cups[i] == after_sensing(old @cups[i], signals[i]) }
+    if old @cups[i].state is :on { @cups[i] == cup_after_sensing(old @cups[i], signals[i]) }
   }
 
   @move_arm()
@@ -36,7 +36,8 @@ pub fn Cluster.sense(edit self, signals: [Signal; 4]) -> [Mishap?; 4] {
   mishaps
 }
 
-spec fn after_sensing(cup: Cup, signal: Signal) -> Cup {
+// What a cup would be one second later if it were by itself, with no arm and no other cups.
+spec fn cup_after_sensing(cup: Cup, signal: Signal) -> Cup {
   var after = cup
   _ = after.sense(signal)
   after

@@ -134,7 +134,9 @@ inline fn Farm.pass_second(edit self) {
 
   if @now % minute == 0 { @watch.check(@stall.cows, @now, edit events) }
 
-  // The clock begins no wash. Without these steps, the proof takes minutes.
+  // The steps below lead the prover to Farm's claims. Without them, the proof takes minutes.
+
+  // The clock begins no wash.
   prove every event in events { event is not :collected(_, _) }
 
   // A rinse keeps the gate shut, since only an idle stall opens it.

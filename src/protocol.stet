@@ -55,6 +55,12 @@ pub fn parse(line: [u8]) -> Request {
     says(line, "UNHOLD", id) == (succeeds and result == :command(:set(id, :hold(false))))
   }
 
+  // `is_command` knows every command that's understood here, so a wrong count of its arguments is
+  // `args` and not `unknown`.
+  claim if succeeds and line.utf8() is some(text) {
+    text.word_list() is [word, ..] and is_command(word)
+  }
+
   text = line.utf8() else fail Rejection.unknown
   match text.words().list()[..] {
     ["COW", cow] => :query(:cow(parse_cow(cow)))
@@ -84,10 +90,11 @@ pub fn parse(line: [u8]) -> Request {
   }
 }
 
+// These must be just the words that `parse` matches, and are in the same order.
 fn is_command(word: Str) -> Bool {
-  word is "COW" | "HERD" | "OVERDUE" | "STATUS" | "EVENTS" | "PERMIT" | "BLOCK" | "UNBLOCK" | "HOLD"
-    | "UNHOLD" | "FEED" | "ADVANCE" | "FETCH" | "HEALTH" | "TANK" | "LOAD" | "CAPACITY" | "COLLECT"
-    | "PORTION" | "RUN"
+  word is "COW" | "HERD" | "OVERDUE" | "STATUS" | "EVENTS" | "TANK" | "LOAD" | "RUN" | "PERMIT"
+    | "BLOCK" | "UNBLOCK" | "HOLD" | "UNHOLD" | "FEED" | "PORTION" | "CAPACITY" | "COLLECT"
+    | "ADVANCE" | "FETCH" | "HEALTH"
 }
 
 fn set(cow: Str, setting: Setting) -> Request { :command(:set(parse_cow(cow), setting)) }

@@ -75,7 +75,7 @@ fn phase_fields(phase: Phase) -> Text {
 }
 
 fn event_lines(farm: Farm, after: Int) -> List<Text> {
-  // A poller that's ahead of the journal has been talking to an earlier run, and needs to know.
+  // There's no such event yet. This can't be relied on to show a restart, which is RUN's job.
   if after > farm.journal.last_id { fail Rejection.missing }
   farm.journal.after(after, events_per_page)
     .map(entry => "id={entry.id} time={entry.time} {entry.event.line()}")
