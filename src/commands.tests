@@ -98,6 +98,46 @@ test "ADVANCE moves the clock" {
   expect number(send(edit farm, "COW 1"), "elapsed") == elapsed + 86_400
 }
 
+test "the session in README.md runs as shown" {
+  var farm = Farm(50, 1), session = List<Text>()
+  for request in [
+    "PERMIT 7 0 0 43200",
+    "FETCH 7",
+    "ADVANCE 120",
+    "STATUS",
+    "ADVANCE 60",
+    "EVENTS 0",
+    "LOAD 1",
+  ] {
+    session.push("> {request}\n{send(edit farm, request)}")
+  }
+
+  expect session.join("\n") == """
+    > PERMIT 7 0 0 43200
+    OK
+    > FETCH 7
+    OK
+    > ADVANCE 120
+    OK time=120
+    > STATUS
+    OK time=120 last_event=4 queue=0 tank=0 drain=0 bucket=0 state=milking cow=7 lf=done:528 rf=done:554 lr=on:660 rr=on:643
+    > ADVANCE 60
+    OK time=180
+    > EVENTS 0
+    OK 7
+    id=1 time=1 event=admitted cow=7 verdict=due expected=2543 feed=2000
+    id=2 time=31 event=missed cow=7 teat=lr attempt=1
+    id=3 time=99 event=cup cow=7 teat=lf result=done yield=528
+    id=4 time=114 event=cup cow=7 teat=rf result=done yield=554
+    id=5 time=145 event=cup cow=7 teat=lr result=done yield=702
+    id=6 time=162 event=cup cow=7 teat=rr result=done yield=752
+    id=7 time=162 event=milked cow=7 yield=2536 lf=528 rf=554 lr=702 rr=752 duration=161 complete=yes hold=no unusual=no to=tank
+    > LOAD 1
+    OK 1
+    cow=7 milkings=1 yield=2536
+    """
+}
+
 test "cows wander in by themselves, and are milked two or three times a day" {
   var farm = Farm(50, each(1, 2))
   send_all(edit farm, ["ADVANCE 86400", "ADVANCE 86400"])

@@ -1,5 +1,6 @@
-// An auditor who holds the whole farm to the rules in NOTES.md. It sees what a client sees, and the
-// daily yields that the robot is given at the start. It uses none of the robot's code.
+// An auditor who holds the whole farm to the rules in README.md and NOTES.md. It sees what a client
+// sees, and the daily yields that the robot is given at the start. It uses none of the robot's
+// code.
 import random { Rng }
 import ./helpers { events_after, field, number, send, send_all }
 import ./units { CowId }

@@ -73,7 +73,7 @@ pub type Stall {
   }
 
   // **Rinsing.** Milk that goes anywhere else starts a rinse, and nothing cuts a rinse short.
-  // Claims spell out the numbers in NOTES.md, so that a slip in a constant breaks them.
+  // Claims spell out the numbers in the rules, so that a slip in a constant breaks them.
   claim every pub method {
     if @totals.drain != old @totals.drain or @totals.bucket != old @totals.bucket {
       @phase == :rinsing(180)
