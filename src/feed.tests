@@ -149,7 +149,7 @@ test "a cow who returns early gets her minimum, and that much less at her next v
   expect fed_today(edit farm) == 4_400
 }
 
-test "a held cow gets the larger of her portion and her minimum, and stays on hold" {
+test "a cow on hold gets the larger of her portion and her minimum, and stays on hold" {
   (minimum, feed) = each((3_021, 3_021), (3_019, 3_020))
   var farm = Farm(1, 1)
   send_all(edit farm, ["HOLD 1", "PORTION 1 {minimum}", "ADVANCE 15046"])

@@ -4,7 +4,8 @@
 // - A cow is *on hold* from her HOLD until her UNHOLD.
 // - A milking is *under a hold* if she was on hold at any moment from her admission until its milk
 //   left the jar.
-// - *Held leftovers* are what such a milking's failed or timed-out cups left in her quarters.
+// - *Held leftovers* are what such a milking's failed or timed-out cups left in her quarters. Each
+//   quarter keeps them until a later cup on it is done.
 // - A milking is *held* if it's under a hold, or gave any held leftovers.
 import ./cluster { Cluster }
 import ./cow { Cow, Setting }

@@ -88,7 +88,7 @@ test "failed attachments are reported, and the cow may come straight back" {
   expect rig.visit(daisy) == ["event=released cow=1 verdict=too_soon"]
 }
 
-test "a held cow's milk goes down the drain, and the line is rinsed before the next cow" {
+test "held milk goes down the drain, and the line is rinsed before the next cow" {
   var rig = Rig()
   rig.stall.apply(daisy, :hold(true))
   rig.greet(daisy)
@@ -131,7 +131,7 @@ test "unusual milk from any quarter sends all of it to the bucket, and the line 
   expect rig.stall.totals == Totals { bucket: 4_000 }
 }
 
-test "a held cow's unusual milk is reported, and goes down the drain" {
+test "unusual milk that's held is reported, and goes down the drain" {
   var rig = Rig { ..Rig(), conductivities: [7_000, 5_000, 5_000, 7_000] }
   rig.stall.apply(daisy, :hold(true))
   expect rig.visit(daisy)
